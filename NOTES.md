@@ -1,0 +1,15 @@
+# Notes
+
+## Open questions
+- **What is "most convenient"?** SPEC.md doesn't say. Counting scoops alone would always shrink the batch, so scoops are weighed against the distance from what was asked for.
+- **What is an ingredient's allowed range measured from?** It's taken from the batch that's really made, and not from the servings wanted, so that the recipe's proportions hold.
+- **How near is "nearby"?** The cook can say. Otherwise it's 35% either way, which is enough to round seven ninths of an egg up to one.
+
+## Rules that always hold
+1. I'm never asked for part of an egg, or of anything else that won't divide.
+2. I'm only told to use measures that I own.
+3. The scoops add up to exactly the printed amount.
+4. No ingredient strays further than I allowed, and none is left out.
+5. The printed yield is the one that the amounts were worked out for, and it's near what I wanted.
+6. I'm told of every compromise.
+7. I'm only told that no batch works if no nearby one does.
