@@ -1,0 +1,2 @@
+# spoon
+Scales a recipe to the cups and spoons that a kitchen owns.
