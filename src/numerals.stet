@@ -1,0 +1,69 @@
+// Reads and writes numbers as a cook writes them.
+import big { Nat }
+import system
+import ./fraction { Fraction }
+
+const glyphs: List<(Text, Text)> = [
+  ("½", "1/2"),
+  ("⅓", "1/3"),
+  ("⅔", "2/3"),
+  ("¼", "1/4"),
+  ("¾", "3/4"),
+  ("⅛", "1/8"),
+  ("⅜", "3/8"),
+  ("⅝", "5/8"),
+  ("⅞", "7/8"),
+]
+
+// Reads a number such as 2, 1.5, 3/4, 1 1/2 or 1½.
+pub fn parse(text: Str) -> Fraction? {
+  var spelled = copy text
+  for (glyph, digits) in glyphs { spelled = spelled.replace(glyph, " {digits} ") }
+
+  match spelled.words().list() {
+    [word] => if word.has('/') { parse_slashed(word) } else { parse_decimal(word) }
+    [whole, rest] => {
+      part = try parse_slashed(rest)
+      if not part.is_below(Fraction(1)) { return none }
+      Fraction.whole(try parse_digits(whole)).plus(part)
+    }
+    else => none
+  }
+}
+
+fn parse_digits(text: Str) -> Nat? { Nat.parse_decimal(text, system.no_limit) }
+
+fn parse_slashed(word: Str) -> Fraction? {
+  (above, below) = word.cut('/')
+  denominator = try parse_digits(try below)
+  if denominator.is_zero() { return none }
+  Fraction { numerator: try parse_digits(above), denominator }
+}
+
+fn parse_decimal(word: Str) -> Fraction? {
+  (whole, some(places)) = word.cut('.') else return Fraction.whole(try parse_digits(word))
+  if places.is_empty() { return none }
+  Fraction {
+    numerator: try parse_digits("{whole}{places}"),
+    denominator: Nat.from_u64(10).pow(places.size),
+  }
+}
+
+// Writes a number exactly, as in 2, 3/4 or 1 1/2.
+pub fn mixed(number: Fraction) -> Text {
+  (whole, part) = number.in_lowest_terms().split()
+  if part.is_zero() { return "{whole}" }
+  slashed = "{part.numerator}/{part.denominator}"
+  if whole.is_zero() { slashed } else { "{whole} {slashed}" }
+}
+
+// Writes a number to one decimal place, and says so if that isn't exact, as in "about 3.3".
+pub fn rounded(number: Fraction) -> Text {
+  exact_tenths = number.times(Fraction(10))
+  (tenths, _) = exact_tenths.plus(Fraction(1, 2)).split()
+  if tenths.is_zero() and not number.is_zero() { return "under 0.1" }
+
+  (whole, part) = Fraction.whole(tenths).times(Fraction(1, 10)).split()
+  digits = if part.is_zero() { "{whole}" } else { "{whole}.{part.numerator}" }
+  if exact_tenths.equals(Fraction.whole(tenths)) { digits } else { "about {digits}" }
+}
