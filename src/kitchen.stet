@@ -1,0 +1,78 @@
+// The measures that a cook owns, and scoops of them.
+import big { Nat }
+import ./fraction { Fraction, Positive }
+import ./numerals
+import ./units { Unit }
+
+// A cup or a spoon, as it's labeled.
+pub data Measure { count: Positive, unit: Unit }
+
+pub fn Measure.volume(self) -> Fraction { @unit.volume(@count) }
+
+pub fn Measure.label(self) -> Text { @unit.describe(@count) }
+
+pub data NotAMeasure { text: Text }
+
+// Reads a list such as "1 cup, 1/3 cup, 1 tsp".
+pub fn parse_measures(list: Str) -> List<Measure> {
+  var measures = List<Measure>()
+  for item in list.split(',') {
+    text = item.trim()
+    if text.is_empty() { continue }
+    measures.push(parse_measure(text) else fail NotAMeasure { text })
+  }
+
+  measures
+}
+
+fn parse_measure(text: Str) -> Measure? {
+  (number, unit) = text.cut_last(' ')
+  Measure { count: try Positive.of(try numerals.parse(number)), unit: try Unit.parse(try unit) }
+}
+
+// One measure, filled level a number of times.
+pub data Scoop { measure: Measure, times: Nat }
+
+// Says that the scoops come to exactly this volume: cut a teaspoon into as many parts as the
+// volume's denominator, and each scoop is a whole number of parts, which add up to its numerator.
+pub spec fn add_up_to(scoops: [Scoop], volume: Fraction) -> Bool {
+  (every scoop in scoops { volume.bottom() % scoop.measure.count.bottom() == 0 })
+    and volume.top() == scoops.sum(scoop => parts_in(scoop, volume.bottom()))
+}
+
+spec fn parts_in(scoop: Scoop, parts_per_teaspoon: Int) -> Int {
+  count = scoop.measure.count
+  teaspoons_top = scoop.times.value() * count.top() * scoop.measure.unit.teaspoons
+  teaspoons_top * (parts_per_teaspoon / count.bottom())
+}
+
+pub fn total_volume(scoops: [Scoop]) -> Fraction {
+  claim add_up_to(scoops, result)
+
+  denominator = common_denominator(scoops)
+  var numerator = Nat.zero()
+  for at, scoop in scoops {
+    invariant numerator.value() == scoops[..at].sum(done => parts_in(done, denominator.value()))
+
+    volume = Fraction.whole(scoop.times).times(scoop.measure.volume())
+    division = denominator.div_rem(volume.denominator) else panic("a denominator isn't zero")
+    numerator = numerator.add(volume.numerator.mul(division.quotient))
+  }
+
+  Fraction { numerator, denominator }
+}
+
+fn common_denominator(scoops: [Scoop]) -> Nat {
+  claim result.value() > 0
+  claim every scoop in scoops { result.value() % scoop.measure.count.bottom() == 0 }
+
+  var product = Nat.from_u64(1)
+  for at, scoop in scoops {
+    invariant product.value() > 0
+    invariant every done in scoops[..at] { product.value() % done.measure.count.bottom() == 0 }
+
+    product = product.mul(scoop.measure.count.denominator)
+  }
+
+  product
+}

@@ -1,0 +1,15 @@
+fn labels(list: Str) -> Text {
+  parse_measures(list).map(measure => measure.label()).join("; ")
+}
+
+expect labels("1 cup, ⅓ Cup,0.5 teaspoon, 1 1/2 tbsp,") == "1 cup; 1/3 cup; 1/2 tsp; 1 1/2 tbsp"
+expect labels("") == ""
+expect labels("1 cup, 5 ml") fails NotAMeasure { text: "5 ml" }
+expect labels(each("cup", "1", "0 cup", "1 cup 1 tsp")) fails NotAMeasure { .. }
+
+test "scoops of different units add up exactly" {
+  measures = parse_measures("1/3 cup, 1/2 tbsp, 1/8 tsp")
+  scoops = measures.map(measure => Scoop { measure, times: Nat.from_u64(2) })
+  expect total_volume(scoops).equals(Fraction(141, 4))
+  expect total_volume([]).is_zero()
+}

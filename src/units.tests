@@ -1,0 +1,12 @@
+expect Unit.parse(each("cup", "Cups")) == :cup
+expect Unit.parse(each("tbsp", "Tbsp.", "tablespoons")) == :tbsp
+expect Unit.parse(each("tsp", "tsps", "teaspoon")) == :tsp
+expect Unit.parse(each("", "s", "t", "T", "g", "cupcakes")) is none
+
+expect describe_volume(Fraction(48)) == "1 cup"
+expect describe_volume(Fraction(16)) == "1/3 cup"
+expect describe_volume(Fraction(108)) == "2 1/4 cups"
+expect describe_volume(Fraction(17)) == "5 tbsp + 2 tsp"
+expect describe_volume(Fraction(97)) == "2 cups + 1 tsp"
+expect describe_volume(Fraction(109, 2)) == "1 cup + 2 tbsp + 1/2 tsp"
+expect describe_volume(Fraction(1, 8)) == "1/8 tsp"
