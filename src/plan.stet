@@ -1,0 +1,106 @@
+// A scaled recipe that keeps the rules. Nothing can be proved about the search that proposes one,
+// so its answer is checked here, and the claims say that no Plan can skip the check.
+import big { Nat }
+import ./fraction { Fraction, Positive }
+import ./kitchen { Measure, Scoop, add_up_to }
+import ./recipe { Ingredient, Recipe }
+import ./tolerance { Tolerance, allows, is_within }
+
+// What the cook asks for. `nearby` is how far the yield may be from the servings wanted.
+pub data Request { recipe: Recipe, measures: List<Measure>, wanted: Positive, nearby: Tolerance }
+
+pub type Portion = items(Nat) | scoops(List<Scoop>)
+
+// A batch that hasn't been checked yet, with a portion for each ingredient, in the recipe's order.
+pub data Proposal { servings: Positive, portions: List<Portion> }
+
+// `amount` is what the portion comes to, and `ideal` is what exact scaling would give.
+pub data Line { ingredient: Ingredient, portion: Portion, amount: Fraction, ideal: Fraction }
+
+pub type Plan {
+  pub readonly request: Request,
+  pub readonly servings: Positive,
+  pub readonly lines: List<Line>,
+}
+  // **Nothing left out.** Every ingredient has its line, with more than none of it.
+  claim @lines.size == @request.recipe.ingredients.size
+  claim every at, line in @lines { line.ingredient == @request.recipe.ingredients[at] }
+  claim every line in @lines { line.amount.top() > 0 }
+
+  // **Whole eggs, and the cook's own measures.**
+  claim every line in @lines { is_measurable(line, @request.measures) }
+
+  // **In range.** Each amount is near enough to its share of the batch that's really made.
+  claim every line in @lines { is_scaled(line, @request.recipe.serves, @servings) }
+  claim every line in @lines { is_within(line.amount, line.ideal, line.ingredient.stray) }
+  claim is_within(@servings, @request.wanted, @request.nearby)
+
+// Says that the line's amount is a whole number of an ingredient that won't divide, or else the
+// exact sum of scoops of these measures.
+spec fn is_measurable(line: Line, owned: [Measure]) -> Bool {
+  match line.portion {
+    :items(count) => line.ingredient.kind is :whole
+      and line.amount.top() == count.value()
+      and line.amount.bottom() == 1
+    :scoops(scoops) => line.ingredient.kind is :measured
+      and (every scoop in scoops { owned.has(scoop.measure) })
+      and add_up_to(scoops, line.amount)
+  }
+}
+
+// Says that the line's ideal is the recipe's amount × servings / serves.
+spec fn is_scaled(line: Line, serves: Positive, servings: Positive) -> Bool {
+  written = line.ingredient.amount
+  line.ideal.top() == written.top() * servings.top() * serves.bottom()
+    and line.ideal.bottom() == written.bottom() * servings.bottom() * serves.top()
+}
+
+pub type Flaw = wrong_size | yield_too_far | wrong_kind | measure_not_owned | out_of_range
+
+pub fn Plan.checked(request: Request, proposal: Proposal) -> Plan {
+  claim if succeeds {
+    result.request == request and result.servings == proposal.servings
+  }
+
+  ingredients = request.recipe.ingredients
+  if proposal.portions.size != ingredients.size { fail Flaw.wrong_size }
+  if not allows(request.nearby, proposal.servings, request.wanted) { fail Flaw.yield_too_far }
+
+  var lines = List<Line>()
+  for at, ingredient in ingredients {
+    lines.push(checked_line(request, proposal.servings, ingredient, proposal.portions[at]))
+  }
+
+  Plan { request, servings: proposal.servings, lines }
+}
+
+fn checked_line(
+  request: Request,
+  servings: Positive,
+  ingredient: Ingredient,
+  portion: Portion,
+) -> Line {
+  claim if succeeds {
+    result.ingredient == ingredient
+      and result.amount.top() > 0
+      and is_measurable(result, request.measures)
+      and is_scaled(result, request.recipe.serves, servings)
+      and is_within(result.amount, result.ideal, ingredient.stray)
+  }
+
+  amount = match portion {
+    :items(count) if ingredient.kind is :whole => Fraction.whole(count)
+    :scoops(scoops) if ingredient.kind is :measured => {
+      if not scoops.all(scoop => request.measures.has(scoop.measure)) {
+        fail Flaw.measure_not_owned
+      }
+
+      kitchen.total_volume(scoops)
+    }
+    else => fail Flaw.wrong_kind
+  }
+
+  ideal = ingredient.amount.times(servings).over(request.recipe.serves)
+  if not allows(ingredient.stray, amount, ideal) { fail Flaw.out_of_range }
+  Line { ingredient, portion, amount, ideal }
+}

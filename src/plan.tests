@@ -1,0 +1,36 @@
+fn pancakes() -> Request {
+  Request {
+    recipe: recipe.parse("serves 4\n2 whole eggs +-20%\n1 cup milk", Fraction(1, 20)),
+    measures: kitchen.parse_measures("1/2 cup, 1 tbsp"),
+    wanted: Fraction(5),
+    nearby: Fraction(1, 5),
+  }
+}
+
+fn items(count: u64) -> Portion { :items(Nat.from_u64(count)) }
+
+fn scoops(times: u64, measure: Str) -> Portion {
+  :scoops([Scoop { measure: kitchen.parse_measures(measure)[0], times: Nat.from_u64(times) }])
+}
+
+fn propose(servings: u64, take portions: List<Portion>) -> Plan {
+  Plan.checked(pancakes(), Proposal { servings: Fraction(servings), portions })
+}
+
+test "a sound proposal becomes a plan, with its amounts worked out" {
+  plan = propose(6, [items(3), scoops(3, "1/2 cup")])
+  expect plan.lines[0].amount.equals(Fraction(3)) and plan.lines[1].amount.equals(Fraction(72))
+}
+
+test "both ends of a range are allowed" {
+  plan = propose(5, [items(each(2, 3)), scoops(each(19, 21), "1 tbsp")])
+  expect plan.lines[0].ideal.equals(Fraction(5, 2)) and plan.lines[1].ideal.equals(Fraction(60))
+}
+
+expect propose(6, [items(3)]) fails :wrong_size
+expect propose(8, [items(4), scoops(4, "1/2 cup")]) fails :yield_too_far
+expect propose(4, [scoops(1, "1 tbsp"), scoops(2, "1/2 cup")]) fails :wrong_kind
+expect propose(4, [items(2), items(48)]) fails :wrong_kind
+expect propose(4, [items(2), scoops(1, "1 cup")]) fails :measure_not_owned
+expect propose(5, [items(each(0, 1, 4)), scoops(20, "1 tbsp")]) fails :out_of_range
+expect propose(5, [items(2), scoops(each(0, 18, 22), "1 tbsp")]) fails :out_of_range
