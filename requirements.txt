@@ -1,0 +1,2 @@
+# The search needs nothing beyond Python's standard library.
+# files: src/scooping.py

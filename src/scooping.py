@@ -1,0 +1,97 @@
+"""Finds short combinations of scoops for an amount."""
+import heapq
+import math
+from fractions import Fraction
+from typing import NamedTuple
+
+# Effort is scoops times stretch to this power, so straying by 5% has to save about one scoop in six.
+AMOUNT_POWER = 4
+
+
+def stretch(actual, ideal):
+    """Returns the larger of the two divided by the smaller, which is 1 if nothing strays."""
+    return max(actual / ideal, ideal / actual)
+
+
+class Way(NamedTuple):
+    """One way to measure an amount. Handier ways sort first."""
+
+    effort: Fraction
+    stretch: Fraction
+    counts: tuple[int, ...]  # How many times each measure is filled.
+
+
+class Base(NamedTuple):
+    """Some scoops of the smaller measures, to be topped up with any number of the largest."""
+
+    waste: int  # How much more these scoops would hold if they were all of the largest measure.
+    total: int
+    counts: tuple[int, ...]
+
+
+class Scooper:
+    """Measures amounts up to `ceiling` with measures of the given sizes.
+
+    Inside, amounts are counted in ticks, the largest amount that divides every measure. Only the
+    bases are listed, so a vat takes no longer to work out than a bowl.
+    """
+
+    def __init__(self, sizes, ceiling):
+        self.tick = Fraction(
+            math.gcd(*(size.numerator for size in sizes)),
+            math.lcm(*(size.denominator for size in sizes)),
+        )
+        self.sizes = [int(size / self.tick) for size in sizes]
+        self.largest = max(self.sizes)
+        self.bases = self._useful_bases(math.floor(ceiling / self.tick))
+
+    def _useful_bases(self, ceiling):
+        """Lists bases from the least waste up, without any that an earlier one can stand in for."""
+        bases, least_total = [], {}
+        queue = [Base(0, 0, (0,) * len(self.sizes))]
+
+        def is_useful(total):
+            return total < least_total.get(total % self.largest, ceiling + 1)
+
+        while queue:
+            base = heapq.heappop(queue)
+            if not is_useful(base.total):
+                continue
+            least_total[base.total % self.largest] = base.total
+            bases.append(base)
+            for at, size in enumerate(self.sizes):
+                if is_useful(base.total + size):
+                    heapq.heappush(queue, Base(
+                        waste=base.waste + self.largest - size,
+                        total=base.total + size,
+                        counts=with_more(base.counts, at, 1),
+                    ))
+        return bases
+
+    def handiest(self, ideal, stray):
+        """Returns the Way of least effort that's within `stray` of `ideal`, or None."""
+        target = ideal / self.tick
+        low, high = math.ceil(target * (1 - stray)), math.floor(target * (1 + stray))
+        if low > high:
+            return None
+
+        best, below = None, math.floor(target)
+        for base in self.bases:
+            # No way that starts from this base, or from a later one, takes less effort than this.
+            if best and (base.waste + target) / self.largest > best.effort:
+                break
+
+            # Effort grows with the distance from the target, so try just the top-up on each side.
+            fewer = max((below - base.total) // self.largest, 0)
+            for top_up in (fewer, fewer + 1):
+                amount = base.total + top_up * self.largest
+                if low <= amount <= high:
+                    counts = with_more(base.counts, self.sizes.index(self.largest), top_up)
+                    strayed = stretch(amount, target)
+                    way = Way(sum(counts) * strayed**AMOUNT_POWER, strayed, counts)
+                    best = min(best, way) if best else way
+        return best
+
+
+def with_more(counts, at, more):
+    return (*counts[:at], counts[at] + more, *counts[at + 1:])

@@ -1,0 +1,108 @@
+import big { Nat }
+import ./kitchen
+import ./numerals
+import ./plan { Line }
+import ./recipe
+
+const usual = "1 cup, 1/2 cup, 1/3 cup, 1/4 cup, 1 tbsp, 1 tsp, 1/2 tsp, 1/4 tsp"
+
+// Ingredients may only stray if they say so.
+fn ask(text: Str, wanted: u64, measures: Str = usual, nearby_percent: u64 = 0) -> Request {
+  Request {
+    recipe: recipe.parse(text, Fraction(0)),
+    measures: kitchen.parse_measures(measures),
+    wanted: Fraction(wanted),
+    nearby: Fraction(nearby_percent, 100),
+  }
+}
+
+fn describe(line: Line) -> Text {
+  match line.portion {
+    :items(count) => "{count}"
+    :scoops(scoops) => scoops.map(scoop => "{scoop.times}x{scoop.measure.label()}").join(" ")
+  }
+}
+
+fn measure_out(line: Str, measures: Str = usual) -> Text {
+  describe(find_plan(ask("serves 1\n{line}", 1, measures)).lines[0])
+}
+
+test "an amount takes the fewest scoops, even where the largest measure is no help" {
+  expect measure_out("2 1/4 cups flour") == "2x1 cup 1x1/4 cup"
+  expect measure_out("2/3 cup milk") == "2x1/3 cup"
+  expect measure_out("1/2 cup milk", "1 cup, 1 tsp") == "24x1 tsp"
+  expect measure_out("6 tsp salt", "4 tsp, 1 tbsp, 1 tsp") == "2x1 tbsp"
+}
+
+test "an amount strays only when that saves enough" {
+  expect measure_out("1 cup + 2 tsp flour +-5%") == "1x1 cup"
+  expect measure_out("20 cups flour +-50%") == "20x1 cup"
+  expect measure_out("7/9 whole egg +-30%") == "1"
+}
+
+test "the ingredients that can't be measured are named" {
+  request = ask("serves 2\n1 whole egg\n1 cup milk\n1/4 tsp salt", 1)
+  expect find_plan(request) fails Unworkable {
+    stuck: [Ingredient { name: "egg", .. }, Ingredient { name: "salt", .. }],
+  }
+}
+
+test "without measures, only whole things can be used" {
+  expect measure_out("2 whole eggs", "") == "2"
+  expect measure_out("1 cup milk", "") fails Unworkable { .. }
+}
+
+test "a wrong proposal never becomes a plan" {
+  proposal = Proposal { servings: Fraction(1), portions: [:items(Nat.from_u64(3))] }
+  Search.best_batch.answer_next(:ok(:found(proposal)))
+  expect measure_out("2 whole eggs") fails plan.Flaw.out_of_range
+}
+
+// The model counts in whole teaspoons, and tries every amount.
+type Spoon = Int where 1 <= it <= 16
+type Amount = Int where 1 <= it <= 120
+type Percent = Int where 0 <= it <= 40
+
+// Returns the fewest scoops that make each amount up to `most`, or none where nothing does.
+fn fewest_scoops(spoons: [Spoon], most: Int) -> List<Int?> {
+  var fewest: List<Int?> = [0]
+  for amount in 1..=most {
+    shorter =
+      spoons.filter_map(spoon => if spoon <= amount { fewest[amount - spoon] } else { none })
+    fewest.push(shorter.min().map(scoops => scoops + 1))
+  }
+
+  fewest
+}
+
+fn effort(scoops: Int, amount: Int, ideal: Int) -> Fraction {
+  Fraction(u64(scoops * max(amount, ideal).pow(4)), u64(min(amount, ideal).pow(4)))
+}
+
+fn list_spoons(spoons: [Spoon]) -> Text { spoons.map(spoon => "{spoon} tsp").join(", ") }
+
+fn small(number: Fraction) -> Int { numerals.mixed(number).to_int() else panic("it's whole") }
+
+test "no other amount or combination takes less effort" (
+  spoons: [Spoon; 3],
+  ideal: Amount,
+  stray: Percent,
+) {
+  var efforts = List<Fraction>()
+  for amount, fewest in fewest_scoops(spoons, 2 * ideal) {
+    if fewest is some(scoops) and 100 * (amount - ideal).abs() <= stray * ideal {
+      efforts.push(effort(scoops, amount, ideal))
+    }
+  }
+
+  request = ask("serves 1\n{ideal} tsp oil +-{stray}%", 1, list_spoons(spoons))
+  if efforts.is_empty() {
+    expect find_plan(request) fails Unworkable { .. }
+    return
+  }
+
+  line = find_plan(request).lines[0]
+  :scoops(scoops) = line.portion else panic("oil is scooped")
+  taken = effort(scoops.sum(scoop => small(Fraction.whole(scoop.times))), small(line.amount), ideal)
+  expect not efforts.any(other => other.is_below(taken))
+}
