@@ -92,6 +92,20 @@ class Scooper:
                     best = min(best, way) if best else way
         return best
 
+    def round_up(self, amount):
+        """Returns the least that can be measured that's at least `amount`."""
+        least = math.ceil(amount / self.tick)
+        return self.tick * min(
+            max(base.total, least + (base.total - least) % self.largest) for base in self.bases
+        )
+
+    def round_down(self, amount):
+        """Returns the most that can be measured that's at most `amount`, which may be nothing."""
+        most = math.floor(amount / self.tick)
+        return self.tick * max(
+            most - (most - base.total) % self.largest for base in self.bases if base.total <= most
+        )
+
 
 def with_more(counts, at, more):
     return (*counts[:at], counts[at] + more, *counts[at + 1:])

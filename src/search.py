@@ -1,9 +1,16 @@
 """Finds the most convenient batch of a recipe. plan.stet checks whatever this proposes."""
+import math
 from fractions import Fraction
 from typing import NamedTuple
 
 import stet
-from scooping import Scooper
+from scooping import Scooper, Way, stretch
+
+# A batch's effort is that of its ingredients, times its yield's stretch to this power. So missing
+# the servings wanted by 10% has to save about a quarter of the scoops. It's above 1, or a smaller
+# batch would win just by being smaller. It's below AMOUNT_POWER, or the same scoops would look
+# better if every ingredient strayed the same way, under a yield that they don't really have.
+YIELD_POWER = 3
 
 
 def exact(number):
@@ -21,6 +28,25 @@ class Need(NamedTuple):
     def handiest(self, servings):
         return self.scooper.handiest(self.per_serving * servings, self.stray)
 
+    def raise_to_fit(self, servings):
+        """Returns the fewest servings, from these up, for which this can be measured."""
+        amount = self.scooper.round_up(self.per_serving * servings * (1 - self.stray))
+        return max(servings, amount / (self.per_serving * (1 + self.stray)))
+
+    def lower_to_fit(self, servings):
+        """Returns the most servings, from these down, for which this can be measured, or 0."""
+        amount = self.scooper.round_down(self.per_serving * servings * (1 + self.stray))
+        return min(servings, amount / (self.per_serving * (1 - self.stray)))
+
+
+class Batch(NamedTuple):
+    """A workable batch. More convenient ones sort first."""
+
+    effort: Fraction
+    stretch: Fraction
+    servings: Fraction
+    ways: list[Way]
+
 
 def list_needs(recipe, volumes, most_servings):
     serves = exact(recipe.serves)
@@ -36,6 +62,42 @@ def list_needs(recipe, volumes, most_servings):
     ]
 
 
+def round_sizes(serves, needs, wanted):
+    """Yields the two sizes on each side of `wanted` that are whole servings, that are half recipes,
+    and that use a whole ingredient exactly."""
+    steps = {Fraction(1), serves / 2}
+    steps.update(1 / need.per_serving for need in needs if need.ingredient.kind == stet.Kind.whole)
+    for step in steps:
+        for count in range(math.floor(wanted / step) - 1, math.ceil(wanted / step) + 2):
+            yield count * step
+
+
+def nearest_workable(needs, fit, servings, is_nearby):
+    """Lets each ingredient move the size until all of them fit, or until it's no longer nearby.
+
+    A move only skips sizes that can't work, so this finds a batch if there's any in that direction.
+    """
+    while is_nearby(servings):
+        start = servings
+        for need in needs:
+            servings = fit(need, servings)
+        if servings == start:
+            break
+    return servings
+
+
+def try_batch(needs, servings, wanted):
+    ways = []
+    for need in needs:
+        way = need.handiest(servings)
+        if way is None:
+            return None
+        ways.append(way)
+
+    strayed = stretch(servings, wanted)
+    return Batch(sum(way.effort for way in ways) * strayed**YIELD_POWER, strayed, servings, ways)
+
+
 def portion(need, way, measures):
     if need.ingredient.kind == stet.Kind.whole:
         return stet.Portion.items(way.counts[0])
@@ -49,11 +111,22 @@ def best_batch(request, volumes):
     if measured and not volumes:
         return stet.Answer.stuck(measured)
 
-    wanted = exact(request.wanted)
-    needs = list_needs(request.recipe, volumes, wanted)
-    ways = [need.handiest(wanted) for need in needs]
-    if None in ways:
+    wanted, nearby = exact(request.wanted), exact(request.nearby)
+    needs = list_needs(request.recipe, volumes, wanted * (1 + nearby))
+
+    def is_nearby(servings):
+        return abs(servings - wanted) <= wanted * nearby
+
+    sizes = {
+        nearest_workable(needs, Need.raise_to_fit, wanted, is_nearby),
+        nearest_workable(needs, Need.lower_to_fit, wanted, is_nearby),
+        *round_sizes(exact(request.recipe.serves), needs, wanted),
+    }
+    batches = [try_batch(needs, servings, wanted) for servings in sizes if is_nearby(servings)]
+    best = min(filter(None, batches), default=None)
+    if best is None:
         return stet.Answer.stuck([need.ingredient for need in needs if not need.handiest(wanted)])
 
-    portions = [portion(need, way, request.measures) for need, way in zip(needs, ways)]
-    return stet.Answer.found(stet.Proposal(request.wanted, portions))
+    servings = stet.Fraction(best.servings.numerator, best.servings.denominator)
+    portions = [portion(need, way, request.measures) for need, way in zip(needs, best.ways)]
+    return stet.Answer.found(stet.Proposal(servings, portions))

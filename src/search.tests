@@ -52,6 +52,31 @@ test "without measures, only whole things can be used" {
   expect measure_out("1 cup milk", "") fails Unworkable { .. }
 }
 
+fn yield_of(text: Str, wanted: u64, nearby_percent: u64 = 35) -> Text {
+  numerals.mixed(find_plan(ask(text, wanted, usual, nearby_percent)).servings)
+}
+
+test "the batch moves to fit whole eggs" {
+  expect yield_of("serves 9\n1 whole egg\n1 cup milk", 7) == "9"
+  expect yield_of("serves 7\n3 whole eggs", 5) == "4 2/3"
+  expect yield_of("serves 9\n1 whole egg\n1 cup milk", 7, 28) fails Unworkable { .. }
+}
+
+test "a batch is found far from any round size, or at the very edge of nearby" {
+  expect yield_of("serves 100\n97 whole nuts\n89 whole dates", 80) == "100"
+  expect yield_of("serves 5\n1 whole egg", 4, 25) == "5"
+  expect yield_of("serves 3\n1 whole egg", 4, 25) == "3"
+}
+
+test "a nearby batch wins if it saves many scoops, but not just by being smaller" {
+  expect yield_of("serves 24\n1 cup oats\n1 cup milk", 23) == "24"
+  expect yield_of("serves 1\n1 cup oats\n1 cup milk", 10) == "10"
+}
+
+test "the yield isn't flattered by letting every ingredient stray the same way" {
+  expect yield_of("serves 9\n1 whole egg +-5%\n1 cup milk +-5%", 7) == "9"
+}
+
 test "a wrong proposal never becomes a plan" {
   proposal = Proposal { servings: Fraction(1), portions: [:items(Nat.from_u64(3))] }
   Search.best_batch.answer_next(:ok(:found(proposal)))
@@ -105,4 +130,50 @@ test "no other amount or combination takes less effort" (
   :scoops(scoops) = line.portion else panic("oil is scooped")
   taken = effort(scoops.sum(scoop => small(Fraction.whole(scoop.times))), small(line.amount), ideal)
   expect not efforts.any(other => other.is_below(taken))
+}
+
+type Count = Int where 1 <= it <= 12
+type Written { is_whole: Bool, amount: Count, stray: Percent }
+
+// Says whether the recipe works when it's scaled by top / bottom.
+fn works(written: [Written], spoons: [Spoon], top: Int, bottom: Int) -> Bool {
+  written.all(each => {
+    most = 2 * each.amount * top / bottom
+    fewest = fewest_scoops(if each.is_whole { [1] } else { spoons }, most)
+    any amount in 0..=most {
+      gap = (amount * bottom - each.amount * top).abs()
+      fewest[amount] is not none and 100 * gap <= each.stray * each.amount * top
+    }
+  })
+}
+
+test "a request is refused just when no nearby batch works" (
+  written: [Written; 3],
+  spoons: [Spoon; 2],
+  serves: Count,
+  wanted: Count,
+  nearby: Percent,
+) {
+  // If any scale works, so does the lowest one that's nearby, or else one at which some amount has
+  // just come into an ingredient's range.
+  var scales: List<(Int, Int)> = [(wanted * (100 - nearby), serves * 100)]
+  var text = "serves {serves}"
+  for at, each in written {
+    text.add("\n{each.amount} {if each.is_whole { "whole" } else { "tsp" }} x{at} +-{each.stray}%")
+    for amount in 1..=2 * each.amount * wanted / serves + 1 {
+      scales.push((amount * 100, each.amount * (100 + each.stray)))
+    }
+  }
+
+  is_workable = scales.any(((top, bottom)) => {
+    100 * (top * serves - wanted * bottom).abs() <= nearby * wanted * bottom
+      and works(written, spoons, top, bottom)
+  })
+
+  request = ask(text, u64(wanted), list_spoons(spoons), u64(nearby))
+  if is_workable {
+    expect find_plan(request).lines.size == 3
+  } else {
+    expect find_plan(request) fails Unworkable { stuck: [_, ..] }
+  }
 }
