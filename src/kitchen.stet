@@ -27,7 +27,7 @@ pub fn parse_measures(list: Str) -> List<Measure> {
 
 fn parse_measure(text: Str) -> Measure? {
   (number, unit) = text.cut_last(' ')
-  Measure { count: try Positive.of(try numerals.parse(number)), unit: try Unit.parse(try unit) }
+  Measure { count: try numerals.parse_positive(number), unit: try Unit.parse(try unit) }
 }
 
 // One measure, filled level a number of times.

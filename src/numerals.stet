@@ -1,7 +1,7 @@
 // Reads and writes numbers as a cook writes them.
 import big { Nat }
 import system
-import ./fraction { Fraction }
+import ./fraction { Fraction, Positive }
 
 const glyphs: List<(Text, Text)> = [
   ("½", "1/2"),
@@ -30,6 +30,8 @@ pub fn parse(text: Str) -> Fraction? {
     else => none
   }
 }
+
+pub fn parse_positive(text: Str) -> Positive? { Positive.of(try parse(text)) }
 
 fn parse_digits(text: Str) -> Nat? { Nat.parse_decimal(text, system.no_limit) }
 

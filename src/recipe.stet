@@ -67,7 +67,7 @@ fn split_words(text: Str) -> List<Text> {
   text.replace("\u{a0}", " ").words().map(word => copy word)
 }
 
-fn parse_positive(words: [Text]) -> Positive? { Positive.of(try numerals.parse(words.join(" "))) }
+fn parse_positive(words: [Text]) -> Positive? { numerals.parse_positive(words.join(" ")) }
 
 fn parse_ingredient(line: Str, default_stray: Tolerance) -> Ingredient {
   marked = line.replace("+/-", "±").replace("+-", "±")
