@@ -12,6 +12,10 @@ from scooping import Scooper, Way, stretch
 # better if every ingredient strayed the same way, under a yield that they don't really have.
 YIELD_POWER = 3
 
+# The scoops that a batch is charged for each ingredient that strays. Without this, a batch in which
+# everything is a little off often beats an exact one that's only slightly further away.
+COMPROMISE_COST = Fraction(1, 2)
+
 
 def exact(number):
     return Fraction(number.numerator, number.denominator)
@@ -94,8 +98,9 @@ def try_batch(needs, servings, wanted):
             return None
         ways.append(way)
 
+    effort = sum(way.effort + (COMPROMISE_COST if way.stretch > 1 else 0) for way in ways)
     strayed = stretch(servings, wanted)
-    return Batch(sum(way.effort for way in ways) * strayed**YIELD_POWER, strayed, servings, ways)
+    return Batch(effort * strayed**YIELD_POWER, strayed, servings, ways)
 
 
 def portion(need, way, measures):

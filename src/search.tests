@@ -6,6 +6,8 @@ import ./recipe
 
 const usual = "1 cup, 1/2 cup, 1/3 cup, 1/4 cup, 1 tbsp, 1 tsp, 1/2 tsp, 1/4 tsp"
 
+const pancakes: Str = embed "../recipes/pancakes.txt"
+
 // Ingredients may only stray if they say so.
 fn ask(text: Str, wanted: u64, measures: Str = usual, nearby_percent: u64 = 0) -> Request {
   Request {
@@ -75,6 +77,10 @@ test "a nearby batch wins if it saves many scoops, but not just by being smaller
 
 test "the yield isn't flattered by letting every ingredient stray the same way" {
   expect yield_of("serves 9\n1 whole egg +-5%\n1 cup milk +-5%", 7) == "9"
+}
+
+test "an exact batch beats a slightly nearer one in which everything strays" {
+  expect yield_of(pancakes, 7) == "9" and yield_of(pancakes, 15) == "18"
 }
 
 test "a wrong proposal never becomes a plan" {
