@@ -1,0 +1,34 @@
+#!/bin/sh
+# Runs the built program, $PROGRAM, on standard input and on large requests.
+set -e
+measures="1 cup, 3/4 cup, 2/3 cup, 1/2 cup, 1/3 cup, 1/4 cup, 1 tbsp, 1 tsp, 1/2 tsp, 1/4 tsp, 1/8 tsp"
+
+printf 'serves 2\n1 whole egg\n2/3 cup milk\n' | "$PROGRAM" -s 4 -m "1 cup, 1/3 cup" > out
+diff - out <<'END'
+Makes 4 servings (2 × the recipe)
+
+egg   2
+milk  1 1/3 cups  = 1 × 1 cup, 1 × 1/3 cup
+
+No compromises.
+END
+
+code=0
+printf 'serves 9\n1 whole egg\n' | "$PROGRAM" -s 2 -m "$measures" > out 2> err || code=$?
+test "$code" = 1
+test ! -s out
+grep -qF 'egg: 2/9' err
+
+# Numbers far beyond 64 bits stay exact.
+zeros=000000000000000000000000000000
+printf 'serves 1\n3 whole eggs\n1 cup milk\n' | "$PROGRAM" -s "1$zeros" -m "$measures" > out
+grep -q "^eggs  *3$zeros\$" out
+grep -qF "= 1$zeros × 1 cup" out
+
+# A very long recipe.
+{
+  echo "serves 12"
+  seq 300 | awk '{ print $1 % 97 + 3, ($1 % 10 ? "tsp" : "whole"), "item" $1, "+-20%" }'
+} > long
+"$PROGRAM" long -s 17 -m "$measures" > out
+test "$(grep -c '^item' out)" = 300
