@@ -13,3 +13,14 @@
 5. The printed yield is the one that the amounts were worked out for, and it's near what I wanted.
 6. I'm told of every compromise.
 7. I'm only told that no batch works if no nearby one does.
+
+## Other rules
+- An amount or a yield at the very edge of its range is allowed.
+- A tolerance has to be below 100%.
+- A whole ingredient may be a fraction in the recipe, as in `1/2 whole onion`, but never in the result. Each item counts as one scoop.
+- The yield may be a fraction of a serving. It's printed exactly, while a note's percentage is rounded to one place, and says so.
+- Scoops are level, and are only added. Nothing is half filled or taken back out.
+- Of two equally convenient batches, the one nearer to the servings wanted wins, and then the smaller.
+- A line with any other unit, or with none, is refused, so that `200 g butter` isn't taken for 200 whole things.
+- A name is refused if it holds a volume, as in `oil, plus 2 tbsp`, since that wouldn't be scaled. So is one that ends in a percentage, unless a tolerance follows it.
+- Two lines with the same name are two ingredients.

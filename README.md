@@ -1,2 +1,54 @@
 # spoon
-Scales a recipe to the cups and spoons that a kitchen owns.
+Scales a recipe to the cups and spoons that your kitchen owns, and moves the batch size so that eggs stay whole.
+
+Build it with `stet build`, which needs Python 3.11 or later and a C compiler. That writes tmp/main, and beside it the folder main.foreign, which it needs.
+
+    $ tmp/main recipes/pancakes.txt --serves 20 --measures "1 cup, 1/2 cup, 1/3 cup, 1 tbsp, 1 tsp, 1/2 tsp"
+    Pancakes
+    Makes 18 servings (2 × the recipe)
+
+    egg            2
+    flour          3 cups          = 3 × 1 cup
+    milk           2 1/2 cups      = 2 × 1 cup, 1 × 1/2 cup
+    melted butter  1/3 cup         = 1 × 1/3 cup
+    sugar          2 tbsp          = 2 × 1 tbsp
+    baking powder  1 tbsp + 2 tsp  = 1 × 1 tbsp, 2 × 1 tsp
+    salt           1 tsp           = 1 × 1 tsp
+
+    Compromises:
+    - The yield is 10% less than the 20 servings wanted.
+    - melted butter: about 11.1% less than this batch calls for (15% allowed).
+
+With no file, it reads standard input. `--nearby 10%` sets how far the yield may be from the servings wanted (35% by default). `--stray 2%` sets how far an ingredient may stray if its line doesn't say (5% by default).
+
+It exits with 1 if no nearby batch works, and names the ingredients in the way. 2 means bad input, 3 lost output, and 4 that the search failed.
+
+## Writing a recipe
+    # The title is optional.
+    title Custard
+    serves 4
+    3 whole eggs +-10%
+    1 1/2 cups milk
+    1/4 cup + 1 tbsp sugar ±15%
+    ½ tsp vanilla +-50%
+
+An amount is in `cups`, `tbsp` or `tsp` (1 cup is 16 tbsp, or 48 tsp), or is `whole` if the ingredient won't divide. Numbers are exact, so a third is 1/3 and not 0.33.
+
+## How it chooses
+The search is in Python, on its `fractions` module. It tries the servings wanted, the nearest batch that works on each side of them, and the nearest few that are whole servings or half recipes, or that use whole ingredients exactly. It prints the one with the fewest scoops, after a penalty for each compromise. Straying by 5% has to save about one in six of that ingredient's scoops, and missing the servings by 10% about a quarter of them all.
+
+An ordinary recipe takes a fraction of a second. Two thousand ingredients take half a minute, as can a catering batch whose measures are all long decimals.
+
+## What's proved
+Nothing is proved about the Python. Its answer is checked on every run, and it's proved that any batch that passes keeps these rules:
+- Ingredients that won't divide come in whole numbers.
+- Only your measures are used, and the scoops add up to exactly the ingredient's amount.
+- Every ingredient is there, and is within its allowed range for the batch that's made.
+- The yield is within `--nearby` of the servings wanted.
+
+It's also proved that the yield, and each ingredient, is on the list of compromises just when it isn't exact.
+
+## What's only tested
+- Reading the recipe and the options, and turning a batch and its compromises into text. A script reads the rules above back from the printed text of random recipes.
+- That a request is only refused if no nearby batch works, and that each amount takes the least effort. Both are compared with brute force on small cases.
+- Which of the workable batches is chosen, by examples.
