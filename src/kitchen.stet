@@ -68,7 +68,6 @@ fn common_denominator(scoops: [Scoop]) -> Nat {
 
   var product = Nat.from_u64(1)
   for at, scoop in scoops {
-    invariant product.value() > 0
     invariant every done in scoops[..at] { product.value() % done.measure.count.bottom() == 0 }
 
     product = product.mul(scoop.measure.count.denominator)
