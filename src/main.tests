@@ -64,6 +64,74 @@ test "it exits with 2 for a bad recipe" {
   expect spoon("weighed") == 2 and complained("line 2: expected cups")
 }
 
+// Scales a recipe for 2 to 4 servings, and returns the exit code.
+fn double(text: Str, measures: Str = "1 cup, 1 tbsp") -> u8 {
+  Fs.files["recipe"] = copy text.bytes
+  Env.arguments = ["recipe", "--serves", "4", "--measures", measures]
+  main()
+}
+
+test "a second amount on a line is refused, with what to do about it" {
+  text = """
+    serves 2
+    1 cup (120 g) flour
+    1 cup (2 sticks) butter
+    2 whole eggs plus 1 yolk
+    """
+  expect double(text, "1 cup") == 2
+  expect complained("line 2: the name has an amount in it, which wouldn't be scaled")
+  expect complained("take it out, give it a line of its own, or write a size with a hyphen")
+}
+
+test "a second amount is refused however it's written" {
+  line = each(
+    "2 whole eggs plus 1 yolk +-10%",
+    "1 cup oil plus 2tbsp",
+    "1/4 cup butter (½ stick)",
+    "1 cup 2% milk (240ml)",
+    "1 cup mashed banana, from 2-3 bananas",
+  )
+  expect double("serves 2\n1 cup milk\n{line}\n") == 2
+  expect complained("line 3: the name has an amount in it, which wouldn't be scaled")
+}
+
+test "a percentage, a size or a brand stays in the name" {
+  text = "serves 2\n1 cup 2% milk\n1 whole 14-oz can\n1 cup 1 1/2-inch cubes\n1 cup V8 juice\n"
+  expect double(text) == 0
+  expect Stdout.out == """
+    Makes 4 servings (2 × the recipe)
+
+    2% milk           2 cups  = 2 × 1 cup
+    14-oz can         2
+    1 1/2-inch cubes  2 cups  = 2 × 1 cup
+    V8 juice          2 cups  = 2 × 1 cup
+
+    No compromises.
+
+    """
+}
+
+test "titles, comments, sums and tolerances may hold numbers" {
+  text = """
+    title Syrup for 2
+    # about 225 g
+    serves 2
+    1 cup + 2 tbsp sugar +-0%
+    1 whole lemon +-0%
+    """
+  expect double(text) == 0
+  expect Stdout.out == """
+    Syrup for 2
+    Makes 4 servings (2 × the recipe)
+
+    sugar  2 1/4 cups  = 2 × 1 cup, 4 × 1 tbsp
+    lemon  2
+
+    No compromises.
+
+    """
+}
+
 test "it exits with 4, and prints no recipe, if the search goes wrong" {
   proposal = Proposal { servings: Fraction(7), portions: [:items(Nat.from_u64(1)), :scoops([])] }
   Search.best_batch.answer_next(each(:ok(:found(proposal)), :malformed))
