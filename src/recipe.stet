@@ -1,6 +1,7 @@
 // A recipe, and the text that it's read from.
 import unicode
 import ./fraction { Fraction, Positive }
+import ./names { Name }
 import ./numerals
 import ./tolerance { Tolerance }
 import ./units { Unit }
@@ -8,7 +9,7 @@ import ./units { Unit }
 pub type Kind = whole | measured
 
 // The amount counts items if the ingredient is whole, and teaspoons if it's measured.
-pub data Ingredient { name: Text, kind: Kind, amount: Positive, stray: Tolerance }
+pub data Ingredient { name: Name, kind: Kind, amount: Positive, stray: Tolerance }
 
 pub data Recipe { title: Text?, serves: Positive, ingredients: List<Ingredient> }
 
@@ -110,7 +111,7 @@ fn parse_added_volume(words: [Text]) -> (Fraction, Size)? {
   (unit.volume(try parse_positive(words[1..unit_at])), unit_at + 1)
 }
 
-fn parse_name(words: [Text]) -> Text {
+fn parse_name(words: [Text]) -> Name {
   for at, word in words {
     if is_unit(word.trim_chars(punctuation))
         and (at == 0 or numerals.parse(words[at - 1].trim_chars(punctuation)) is not none) {

@@ -57,3 +57,70 @@ test "a jumbled line is either read or refused by its number" (words: List<Word>
   line = words.map(word => word.text).join(" ")
   _ = read("serves 1\n1 whole egg\n{line}") catch e { expect e is :bad_line(3, _) }
 }
+
+// The pieces of a name that has numbers in it. `excuses` says that a piece lets its number stay.
+table Before | text: Str | excuses: Bool {
+  space      | ""        | false
+  bracket    | "("       | false
+  hyphen     | "omega-"  | false
+  period     | "approx." | false
+  times      | "×"       | false
+  letter     | "V"       | true
+  accented   | "É"       | true
+}
+
+table Number  | text: Str {
+  digit       | "2"
+  zeros       | "00"
+  decimal     | "12.75"
+  slashed     | "80/20"
+  mixed       | "1 1/2"
+  glyph       | "½"
+  rare_glyph  | "⅕"
+  mixed_glyph | "1½"
+  spaced      | "1 ⅙"
+  typeset     | "1¹\u{2044}₂"
+  wide        | "１２"
+}
+
+table After   | text: Str     | excuses: Bool {
+  space       | ""            | false
+  unit        | "ml"          | false
+  bracket     | ")"           | false
+  period      | "."           | false
+  hyphen      | "-"           | false
+  dash        | "—chopped"    | false
+  far_percent | " %"          | false
+  far_size    | " -oz"        | false
+  percent     | "%"           | true
+  size        | "-oz"         | true
+  typeset     | "\u{2011}œuf" | true
+}
+
+test "a name is read just when each number in it is a percentage, a size or a brand" (
+  mentions: List<(Before, Number, After)>,
+) {
+  phrases = mentions.map(((before, number, after)) => "{before.text}{number.text}{after.text}")
+  name = "{phrases.join(" or ")} stock".trim()
+  line = "{each("1 cup", "2 whole", "1 cup + 2 tbsp")} {name}{each("", " +-5%")}"
+  if mentions.all(((before, _, after)) => before.excuses or after.excuses) {
+    expect fields(line).cut('|').0 == name
+  } else {
+    expect fields(line) fails :bad_line(2, :amount_in_name)
+  }
+}
+
+test "every way to write one number is judged, at either end of a name" {
+  before = each(Before.all)
+  after = each(After.all)
+  for number in Number.all {
+    phrase = "{before.text}{number.text}{after.text}"
+    for name in ["{phrase} stock", "V8 stock {phrase}"] {
+      if before.excuses or after.excuses {
+        expect fields("1 cup {name} +-5%") == "{name}|measured|48|5%"
+      } else {
+        expect fields("1 cup {name} +-5%") fails :bad_line(2, :amount_in_name)
+      }
+    }
+  }
+}
