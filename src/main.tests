@@ -11,7 +11,8 @@ fn recipes() -> FakeDisk {
   disk.files["custard"] = copy "serves 9\n1 whole egg +-0%\n1 cup + 1 tsp milk\n".bytes
   disk.files["weighed"] = copy "serves 9\n200 g butter\n".bytes
   disk.files["latin1"] = concat(["serves 9\n1 cup cr", [0xe8], "me\n"])
-  disk.files["escape"] = copy "title \u{1b}[2J\nserves 7\n1 cup + 1 tsp \u{1b}[2J\n".bytes
+  disk.files["escape"] = copy "title \u{1b}[2J\nserves 7\n1 cup + 1 tsp \u{1b}[J\n".bytes
+  disk.files["numbered"] = copy "title \u{1b}[2J\nserves 7\n1 cup + 1 tsp \u{1b}[2J\n".bytes
   disk
 }
 
@@ -140,6 +141,10 @@ test "it exits with 4, and prints no recipe, if the search goes wrong" {
 
 test "a recipe can't send control characters to the terminal" {
   expect spoon("escape") == 0 and not Stdout.out.contains("\u{1b}")
+}
+
+test "a refused name can't send control characters to the terminal" {
+  expect spoon("numbered") == 2 and complained("line 3") and not Stderr.bytes.contains("\u{1b}")
 }
 
 test "it exits with 3 if the output is lost" {

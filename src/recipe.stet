@@ -13,13 +13,16 @@ pub data Ingredient { name: Name, kind: Kind, amount: Positive, stray: Tolerance
 
 pub data Recipe { title: Text?, serves: Positive, ingredients: List<Ingredient> }
 
+const amount_advice =
+  "take it out, give it a line of its own, or write a size with a hyphen, as in \"14-oz can\""
+
 pub table Mistake  | message: Str {
   bad_serves       | "expected a number above 0, as in \"serves 4\""
   repeated         | "an earlier line already gives this"
   no_unit          | "expected cups, tbsp, tsp or whole, as in \"1 cup milk\" or \"2 whole eggs\""
   bad_amount       | "expected an amount above 0, such as 2, 0.5 or 1 1/2"
   no_name          | "the ingredient has no name"
-  amount_in_name   | "the name has an amount in it, which wouldn't be scaled"
+  amount_in_name   | "the name has an amount in it, which wouldn't be scaled: {amount_advice}"
   bad_stray        | "expected a percentage below 100%, as in \"+-5%\""
   unmarked_percent | "a percentage at the end needs +- before it, or a \"+-5%\" after it"
 }
@@ -112,6 +115,7 @@ fn parse_added_volume(words: [Text]) -> (Fraction, Size)? {
 }
 
 fn parse_name(words: [Text]) -> Name {
+  // A volume is refused even where a Name could hold it, as in "2 whole cups oil".
   for at, word in words {
     if is_unit(word.trim_chars(punctuation))
         and (at == 0 or numerals.parse(words[at - 1].trim_chars(punctuation)) is not none) {
@@ -121,7 +125,7 @@ fn parse_name(words: [Text]) -> Name {
 
   name = copy words.join(" ").trim_suffix(",").trim()
   if name.is_empty() { fail Mistake.no_name }
-  name
+  Name.of(name) else fail Mistake.amount_in_name
 }
 
 const punctuation = ascii_set("(),;+")

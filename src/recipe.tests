@@ -35,6 +35,7 @@ expect fields(
 ) fails :bad_line(2, :amount_in_name)
 
 expect fields("1 whole lemon (3 tbsp)") fails :bad_line(2, :amount_in_name)
+expect fields("1 whole can of V8 1/2 cup") fails :bad_line(2, :amount_in_name)
 
 expect read(each("serves", "serves 0", "serves four")) fails :bad_line(1, :bad_serves)
 expect read("title A\ntitle B") fails :bad_line(2, :repeated)
