@@ -4,6 +4,7 @@
 - **What is "most convenient"?** SPEC.md doesn't say. Counting scoops alone would always shrink the batch, so scoops are weighed against the distance from what was asked for.
 - **What is an ingredient's allowed range measured from?** It's taken from the batch that's really made, and not from the servings wanted, so that the recipe's proportions hold.
 - **How near is "nearby"?** The cook can say. Otherwise it's 35% either way, which is enough to round seven ninths of an egg up to one.
+- **Should an amount that's written like a size or a brand be refused?** `eggs x2` and `(120-g) flour` fit the forms that a name may hold, so they're printed unscaled. So is `V8 1/2 can`, since `8 1/2` is one number.
 
 ## Rules that always hold
 1. I'm never asked for part of an egg, or of anything else that won't divide.
@@ -13,6 +14,7 @@
 5. The printed yield is the one that the amounts were worked out for, and it's near what I wanted.
 6. I'm told of every compromise.
 7. I'm only told that no batch works if no nearby one does.
+8. No printed name holds a number, unless it's directly followed by `%` or by a hyphen and a letter, or is directly after a letter.
 
 ## Other rules
 - An amount or a yield at the very edge of its range is allowed.
@@ -22,5 +24,7 @@
 - Scoops are level, and are only added. Nothing is half filled or taken back out.
 - Of two equally convenient batches, the one nearer to the servings wanted wins, and then the smaller.
 - A line with any other unit, or with none, is refused, so that `200 g butter` isn't taken for 200 whole things.
-- A name is refused if it holds a volume, as in `oil, plus 2 tbsp`, since that wouldn't be scaled. So is one that ends in a percentage, unless a tolerance follows it.
+- Even where rule 8 allows it, a name is refused if it starts with a unit or holds a volume, as in `2 whole cups oil` or `V8 1/2 cup`. So is one that ends in a percentage, unless a tolerance follows it.
+- In a name, the digits and letters of any script count, as do superscripts, fractions such as ⅕, and typeset or no-break hyphens. A dash isn't a hyphen.
+- In a name, a comma separates two numbers, and only a fraction below 1 joins the whole number before it. So `3,5% milk` and `2 80/20-blend patties` are refused.
 - Two lines with the same name are two ingredients.

@@ -34,6 +34,13 @@ It exits with 1 if no nearby batch works, and names the ingredients in the way. 
 
 An amount is in `cups`, `tbsp` or `tsp` (1 cup is 16 tbsp, or 48 tsp), or is `whole` if the ingredient won't divide. Numbers are exact, so a third is 1/3 and not 0.33.
 
+An ingredient's name isn't scaled, so a line such as `1 cup (2 sticks) butter` is refused. A name may only hold a number, in digits or as a fraction such as ½, if that number is:
+- directly followed by `%`, as in `2% milk`;
+- directly followed by a hyphen and a letter, as in `14-oz can` or `1 1/2-inch cubes`; or
+- directly after a letter, as in `V8 juice`.
+
+`1.5` and `1 1/2` each count as one number. Take any other number out, give it a line of its own, or write a size with a hyphen. An amount in words, such as "plus one yolk", isn't noticed, and is printed unscaled.
+
 ## How it chooses
 The search is in Python, on its `fractions` module. It tries the servings wanted, the nearest batch that works on each side of them, and the nearest few that are whole servings or half recipes, or that use whole ingredients exactly. It prints the one with the fewest scoops, after a penalty for each compromise. Straying by 5% has to save about one in six of that ingredient's scoops, and missing the servings by 10% about a quarter of them all.
 
@@ -50,5 +57,6 @@ It's also proved that the yield, and each ingredient, is on the list of compromi
 
 ## What's only tested
 - Reading the recipe and the options, and turning a batch and its compromises into text. A script reads the rules above back from the printed text of random recipes.
+- That no printed name holds a number, except in the three forms above. Every name is checked on every run, but the check itself is only tested.
 - That a request is only refused if no nearby batch works, and that each amount takes the least effort. Both are compared with brute force on small cases.
 - Which of the workable batches is chosen, by examples.
