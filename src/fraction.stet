@@ -88,14 +88,41 @@ pub fn Fraction.split(self) -> (Nat, Fraction) {
 }
 
 pub fn Fraction.in_lowest_terms(self) -> Fraction {
-  common = @numerator.gcd(@denominator)
+  claim result.top() * @bottom() == @top() * result.bottom()
+
+  common = greatest_common_divisor(@numerator, @denominator)
   Fraction {
     numerator: divide_exactly(@numerator, common),
     denominator: divide_exactly(@denominator, common),
   }
 }
 
+// `Nat.gcd` isn't proved, and a wrong divisor here would change a printed amount.
+fn greatest_common_divisor(a: Nat, b: Nat) -> Nat {
+  claim result.value() == euclid(a.value(), b.value())
+
+  var larger = a, smaller = b
+  while larger.div_rem(smaller) is some(division) {
+    invariant euclid(larger.value(), smaller.value()) == euclid(a.value(), b.value())
+
+    larger = replace(edit smaller, division.remainder)
+  }
+
+  larger
+}
+
+spec fn euclid(a: Int, b: Int) -> Int {
+  require a >= 0, b >= 0
+  decreases b
+  claim if a > 0 or b > 0 { result > 0 and a % result == 0 and b % result == 0 }
+
+  if b == 0 { a } else { euclid(b, a % b) }
+}
+
 fn divide_exactly(number: Nat, divisor: Nat) -> Nat {
+  proved require divisor.value() > 0 and number.value() % divisor.value() == 0
+  claim result.value() * divisor.value() == number.value()
+
   division = number.div_rem(divisor) else panic("a common divisor isn't zero")
   division.quotient
 }

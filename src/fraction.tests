@@ -10,3 +10,8 @@ expect Fraction(0, 8).in_lowest_terms() == Fraction(0)
 test "lowest terms keep the value" (fraction: Fraction) {
   expect fraction.in_lowest_terms().equals(fraction)
 }
+
+test "lowest terms have no common factor left" (fraction: Fraction, factor: Positive) {
+  lowest = fraction.times(factor).over(factor).in_lowest_terms()
+  expect lowest.numerator.gcd(lowest.denominator) == Nat.from_u64(1)
+}
