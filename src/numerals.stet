@@ -2,6 +2,7 @@
 import big { Nat }
 import system
 import ./fraction { Fraction, Positive }
+import ./reading { says_number, whole_in }
 
 const glyphs: List<(Text, Text)> = [
   ("½", "1/2"),
@@ -53,7 +54,13 @@ fn parse_decimal(word: Str) -> Fraction? {
 
 // Writes a number exactly, as in 2, 3/4 or 1 1/2.
 pub fn mixed(number: Fraction) -> Text {
+  claim says_number(result, number)
+
+  // A whole number is never written with a fraction, as 6/3 or 2 0/3 would be.
+  claim if number.bottom() == 1 { whole_in(result) == some(number.top()) }
+
   (whole, part) = number.in_lowest_terms().split()
+  proof reading.digits_read_back(whole.value(), part.top(), part.bottom())
   if part.is_zero() { return "{whole}" }
   slashed = "{part.numerator}/{part.denominator}"
   if whole.is_zero() { slashed } else { "{whole} {slashed}" }
