@@ -1,11 +1,17 @@
 // What a cook takes the printed text to mean. Only claims use this. It shares nothing with the code
 // that writes the text, so that one slip can't change both.
+part reading_lemmas
+
 import ./fraction { Fraction }
 
 pub spec data Ratio { top: Int, bottom: Int }
 
 pub spec fn Ratio.is_exactly(self, number: Fraction) -> Bool {
   @bottom > 0 and @top * number.bottom() == number.top() * @bottom
+}
+
+pub spec fn Ratio.plus(self, other: Ratio) -> Ratio {
+  Ratio { top: @top * other.bottom + other.top * @bottom, bottom: @bottom * other.bottom }
 }
 
 // Reads "12".
@@ -29,18 +35,30 @@ pub spec fn says_number(text: [u8], number: Fraction) -> Bool {
   number_in(text) is some(read) and read.is_exactly(number)
 }
 
-pub proof fn digits_read_back(whole: Int, top: Int, bottom: Int) {
-  require whole >= 0, top >= 0, bottom >= 0
-  claim whole_in(decimal(whole)) == some(whole)
-  claim number_in(decimal(whole)) == some(Ratio { top: whole, bottom: 1 })
-  claim number_in(decimal(top) + "/" + decimal(bottom)) == some(Ratio { top, bottom })
-  claim number_in(decimal(whole) + " " + decimal(top) + "/" + decimal(bottom))
-    == some(Ratio { top: whole * bottom + top, bottom })
+pub spec fn teaspoons_in(unit: [u8]) -> Int? {
+  if unit == "cup" or unit == "cups" { return 48 }
+  if unit == "tbsp" { return 3 }
+  if unit == "tsp" { 1 } else { none }
+}
 
-  decimal_back(whole)
-  decimal_back(top)
-  decimal_back(bottom)
-  cut_join(decimal(top), '/', decimal(bottom))
-  cut_join(decimal(whole), ' ', decimal(top))
-  cut_join(decimal(whole) + " " + decimal(top), '/', decimal(bottom))
+// Reads "1 1/2 cups", as a number and the teaspoons in its unit.
+pub spec fn measure_in(text: [u8]) -> (Ratio, Int)? {
+  space = try text.find_last(' ')
+  (try number_in(text[..space]), try teaspoons_in(text[space + 1..]))
+}
+
+pub spec fn says_measure(text: [u8], count: Fraction, teaspoons: Int) -> Bool {
+  measure_in(text) is some((read, size)) and read.is_exactly(count) and size == teaspoons
+}
+
+// Reads each of the terms as a measure, and adds up their teaspoons.
+pub spec fn total_in(terms: [[u8]]) -> Ratio? {
+  last = terms.last() else return Ratio { top: 0, bottom: 1 }
+  (count, teaspoons) = try measure_in(last)
+  (try total_in(terms[..terms.size - 1])).plus(Ratio { ..count, top: count.top * teaspoons })
+}
+
+// Says that a text such as "1 cup + 1/2 tsp" comes to exactly this many teaspoons.
+pub spec fn says_volume(text: [u8], volume: Fraction) -> Bool {
+  total_in(text.text_parts(" + ")) is some(read) and read.is_exactly(volume)
 }

@@ -1,6 +1,8 @@
 // Cups and spoons. Everywhere else, a volume is a number of teaspoons.
+import big { Nat }
 import ./fraction { Fraction }
 import ./numerals
+import ./reading { says_measure, says_volume, come_to }
 
 pub table Unit | teaspoons: u64 | plural: Str | long_name: Str {
   cup          | 48             | "cups"      | "cup"
@@ -23,27 +25,62 @@ pub fn Unit.volume(self, count: Fraction) -> Fraction { count.times(Fraction(@te
 
 // Writes a number of this unit, as in "1 1/2 cups".
 pub fn Unit.describe(self, count: Fraction) -> Text {
+  claim says_measure(result, count, @teaspoons)
+
   name = if Fraction(1).is_below(count) { @plural } else { @name }
+  proof reading.measure_reads_back(numerals.mixed(count), name)
   "{numerals.mixed(count)} {name}"
 }
 
 // Writes a volume exactly. It's in cups if it's a whole number of quarters or thirds of one, and is
 // otherwise broken down, as in "1 cup + 2 tbsp + 1/2 tsp".
 pub fn describe_volume(volume: Fraction) -> Text {
+  claim says_volume(result, volume)
+
   cups = volume.over(Unit.cup.volume(Fraction(1)))
   if is_whole(cups.times(Fraction(4))) or is_whole(cups.times(Fraction(3))) {
+    proof reading.one_more_term([], 0, Unit.cup.describe(cups), cups, 48)
+    proof reading.terms_read_back([Unit.cup.describe(cups)], " + ")
     return Unit.cup.describe(cups)
   }
 
   var parts = List<Text>(), left = volume
+  spec var written = 0
   for unit in [Unit.cup, Unit.tbsp] {
-    (count, part) = left.over(unit.volume(Fraction(1))).split()
-    if not count.is_zero() { parts.push(unit.describe(Fraction.whole(count))) }
-    left = unit.volume(part)
+    invariant every part in parts { reading.is_term(part) }
+    invariant come_to(parts, written, 1)
+    invariant written * left.bottom() + left.top() == volume.top()
+      and left.bottom() == volume.bottom()
+
+    (count, rest) = unit.fill(left)
+    if not count.is_zero() {
+      part = unit.describe(Fraction.whole(count))
+      proof reading.one_more_term(parts, written, part, Fraction.whole(count), unit.teaspoons)
+      parts.push(part)
+    }
+
+    left = rest
+    spec written += count.value() * unit.teaspoons
   }
 
-  if not left.is_zero() { parts.push(Unit.tsp.describe(left)) }
+  if not left.is_zero() {
+    part = Unit.tsp.describe(left)
+    proof reading.one_more_term(parts, written, part, left, 1)
+    parts.push(part)
+  }
+
+  prove come_to(parts, volume.top(), volume.bottom())
+  proof reading.terms_read_back(parts, " + ")
   parts.join(" + ")
+}
+
+// Returns how many times the volume fills this unit, and the volume that's left over.
+fn Unit.fill(self, volume: Fraction) -> (Nat, Fraction) {
+  claim result.0.value() * @teaspoons * volume.bottom() + result.1.top() == volume.top()
+  claim result.1.bottom() == volume.bottom()
+
+  (count, part) = volume.over(Fraction(@teaspoons)).split()
+  (count, Fraction { numerator: part.numerator, denominator: volume.denominator })
 }
 
 fn is_whole(number: Fraction) -> Bool { number.split().1.is_zero() }

@@ -1,0 +1,64 @@
+// Why text that's put together from pieces is read as those pieces.
+part of reading
+
+pub proof fn digits_read_back(whole: Int, top: Int, bottom: Int) {
+  require whole >= 0, top >= 0, bottom >= 0
+  claim whole_in(decimal(whole)) == some(whole)
+  claim number_in(decimal(whole)) == some(Ratio { top: whole, bottom: 1 })
+  claim number_in(decimal(top) + "/" + decimal(bottom)) == some(Ratio { top, bottom })
+  claim number_in(decimal(whole) + " " + decimal(top) + "/" + decimal(bottom))
+    == some(Ratio { top: whole * bottom + top, bottom })
+
+  decimal_back(whole)
+  decimal_back(top)
+  decimal_back(bottom)
+  cut_join(decimal(top), '/', decimal(bottom))
+  cut_join(decimal(whole), ' ', decimal(top))
+  cut_join(decimal(whole) + " " + decimal(top), '/', decimal(bottom))
+}
+
+pub proof fn measure_reads_back(number: [u8], unit: [u8]) {
+  require number_in(number) is not none, teaspoons_in(unit) is not none
+  claim measure_in(number + " " + unit) is some((count, teaspoons))
+    and number_in(number) == some(count)
+    and teaspoons_in(unit) == some(teaspoons)
+}
+
+// Says that the text can be told from its neighbors, in a list that's joined by " + " or ", ".
+pub spec fn is_term(text: [u8]) -> Bool {
+  text.size > 0 and text[text.size - 1] != ' ' and not text.has('+') and not text.has(',')
+}
+
+pub proof fn measure_is_term(text: [u8]) {
+  about measure_in
+  claim if measure_in(text) is not none { is_term(text) }
+}
+
+pub proof fn terms_read_back(terms: [Text], separator: Str) {
+  require separator == " + " or separator == ", "
+  require terms.size > 0, every term in terms { is_term(term) }
+  decreases terms.size
+  claim terms.join(separator).text_parts(separator) == terms
+  claim terms.join(separator).last() == terms[terms.size - 1].last()
+
+  if terms.size > 1 {
+    terms_read_back(terms[..terms.size - 1], separator)
+    text_parts_join(terms[..terms.size - 1].join(separator), separator, terms[terms.size - 1])
+  }
+}
+
+// Says that the terms come to exactly top / bottom teaspoons.
+pub spec fn come_to(terms: [[u8]], top: Int, bottom: Int) -> Bool {
+  total_in(terms) is some(total) and total.bottom > 0 and total.top * bottom == top * total.bottom
+}
+
+pub proof fn one_more_term(
+  terms: [[u8]],
+  so_far: Int,
+  term: [u8],
+  count: Fraction,
+  teaspoons: Int,
+) {
+  require come_to(terms, so_far, 1), says_measure(term, count, teaspoons)
+  claim come_to(terms + [term], so_far * count.bottom() + count.top() * teaspoons, count.bottom())
+}
