@@ -37,7 +37,7 @@ pub type Plan {
 
 // Says that the line's amount is a whole number of an ingredient that won't divide, or else the
 // exact sum of scoops of these measures.
-spec fn is_measurable(line: Line, owned: [Measure]) -> Bool {
+pub spec fn is_measurable(line: Line, owned: [Measure]) -> Bool {
   match line.portion {
     :items(count) => line.ingredient.kind is :whole
       and line.amount.top() == count.value()

@@ -3,6 +3,7 @@
 part reading_lemmas
 
 import ./fraction { Fraction }
+import ./kitchen { Scoop }
 
 pub spec data Ratio { top: Int, bottom: Int }
 
@@ -61,4 +62,18 @@ pub spec fn total_in(terms: [[u8]]) -> Ratio? {
 // Says that a text such as "1 cup + 1/2 tsp" comes to exactly this many teaspoons.
 pub spec fn says_volume(text: [u8], volume: Fraction) -> Bool {
   total_in(text.text_parts(" + ")) is some(read) and read.is_exactly(volume)
+}
+
+// Says that a text such as "2 × 1/2 cup" has this measure filled this many times.
+pub spec fn says_scoop(text: [u8], scoop: Scoop) -> Bool {
+  (times, some(rest)) = text.cut(' ') else return false
+  label = rest.strip_prefix("× ") else return false
+  whole_in(times) == some(scoop.times.value())
+    and says_measure(label, scoop.measure.count, scoop.measure.unit.teaspoons)
+}
+
+// Says that a text such as "2 × 1/2 cup, 1 × 1 tsp" lists these scoops, and nothing else.
+pub spec fn says_scoops(text: [u8], scoops: [Scoop]) -> Bool {
+  terms = text.text_parts(", ")
+  terms.size == scoops.size and every at, scoop in scoops { says_scoop(terms[at], scoop) }
 }

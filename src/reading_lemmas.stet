@@ -62,3 +62,12 @@ pub proof fn one_more_term(
   require come_to(terms, so_far, 1), says_measure(term, count, teaspoons)
   claim come_to(terms + [term], so_far * count.bottom() + count.top() * teaspoons, count.bottom())
 }
+
+pub proof fn scoop_reads_back(scoop: Scoop, label: [u8]) {
+  require says_measure(label, scoop.measure.count, scoop.measure.unit.teaspoons)
+  claim says_scoop(decimal(scoop.times.value()) + " × " + label, scoop)
+  claim is_term(decimal(scoop.times.value()) + " × " + label)
+
+  decimal_back(scoop.times.value())
+  cut_join(decimal(scoop.times.value()), ' ', "× " + label)
+}

@@ -2,9 +2,10 @@
 import printf
 import unicode
 import ./fraction { Fraction, Positive }
-import ./kitchen { Scoop }
+import ./kitchen { Measure, Scoop, add_up_to }
 import ./numerals
-import ./plan { Line, Plan, Request }
+import ./plan { Line, Plan, Request, is_measurable }
+import ./reading { says_number, says_scoop, says_scoops, says_volume, whole_in }
 import ./recipe { Ingredient, Kind }
 import ./tolerance
 import ./units
@@ -16,22 +17,76 @@ pub fn describe_plan(plan: Plan) -> Text {
 
   scale = numerals.mixed(plan.servings.over(recipe.serves))
   text.add("Makes {describe_servings(plan.servings)} ({scale} × the recipe)\n\n")
-  text.add(unicode.format_table(plan.lines.map(line => row(line)), []))
+  text.add(unicode.format_table(rows(plan), []))
 
   notes = compromises(plan).map(compromise => "- {note(plan, compromise)}\n")
   text + if notes.is_empty() { "\nNo compromises.\n" } else { "\nCompromises:\n{notes.join("")}" }
 }
 
+fn rows(plan: Plan) -> List<List<Text>> {
+  // Every ingredient has its row, and a cook who follows the row gets the line's amount.
+  claim result.size == plan.lines.size
+  claim every at, line in plan.lines { can_follow(result[at], line, plan.request.measures) }
+
+  plan.lines.map(line => row(line))
+}
+
+// Says that the cells have the ingredient's name and amount. If it won't divide, that's in digits
+// alone. Otherwise the printed scoops are of these measures, and add up to the printed amount.
+spec fn can_follow(cells: [Text], line: Line, owned: [Measure]) -> Bool {
+  match cells {
+    [name, count] => name == line.ingredient.name
+      and line.ingredient.kind is :whole
+      and whole_in(count) is some(items)
+      and items * line.amount.bottom() == line.amount.top()
+    [name, volume, how] => name == line.ingredient.name
+      and line.ingredient.kind is :measured
+      and says_volume(volume, line.amount)
+      and how.bytes.strip_prefix("= ") is some(listed)
+      and any scoops: List<Scoop> {
+        says_scoops(listed, scoops)
+          and (every scoop in scoops { owned.has(scoop.measure) })
+          and add_up_to(scoops, line.amount)
+      }
+    else => false
+  }
+}
+
 fn row(line: Line) -> List<Text> {
+  claim every owned: List<Measure> {
+    if is_measurable(line, owned) and line.amount.top() > 0 { can_follow(result, line, owned) }
+  }
+
   var cells: List<Text> = [line.ingredient.name, describe_amount(line.ingredient.kind, line.amount)]
-  if line.portion is :scoops(scoops) { cells.push("= {describe_scoops(scoops)}") }
+  if line.portion is :scoops(scoops) { cells.push("= {describe_scoops(largest_first(scoops))}") }
   cells
 }
 
+fn largest_first(scoops: [Scoop]) -> List<Scoop> {
+  claim is_permutation(result, scoops)
+  claim every scoop in result { scoops.has(scoop) }
+  claim every volume: Fraction {
+    if add_up_to(scoops, volume) { add_up_to(result, volume) }
+  }
+
+  var sorted = copy scoops
+  sorted.sort_with((a, b) => b.measure.volume().is_below(a.measure.volume()))
+  sorted
+}
+
 fn describe_scoops(scoops: [Scoop]) -> Text {
-  var largest_first = copy scoops
-  largest_first.sort_with((a, b) => b.measure.volume().is_below(a.measure.volume()))
-  largest_first.map(scoop => "{scoop.times} × {scoop.measure.label()}").join(", ")
+  claim if scoops.size > 0 { says_scoops(result, scoops) }
+
+  terms = scoops.map(scoop => describe_scoop(scoop))
+  proof if terms.size > 0 { reading.terms_read_back(terms, ", ") }
+  terms.join(", ")
+}
+
+fn describe_scoop(scoop: Scoop) -> Text {
+  claim says_scoop(result, scoop) and reading.is_term(result)
+
+  proof reading.scoop_reads_back(scoop, scoop.measure.label())
+  "{scoop.times} × {scoop.measure.label()}"
 }
 
 fn describe_amount(kind: Kind, amount: Fraction) -> Text {
