@@ -36,6 +36,11 @@ pub spec fn says_number(text: [u8], number: Fraction) -> Bool {
   number_in(text) is some(read) and read.is_exactly(number)
 }
 
+pub spec fn says_servings(text: [u8], servings: Fraction) -> Bool {
+  number = text.strip_suffix(" servings") else text.strip_suffix(" serving")
+  number is some(digits) and says_number(digits, servings)
+}
+
 pub spec fn teaspoons_in(unit: [u8]) -> Int? {
   if unit == "cup" or unit == "cups" { return 48 }
   if unit == "tbsp" { return 3 }

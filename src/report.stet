@@ -5,22 +5,27 @@ import ./fraction { Fraction, Positive }
 import ./kitchen { Measure, Scoop, add_up_to }
 import ./numerals
 import ./plan { Line, Plan, Request, is_measurable }
-import ./reading { says_number, says_scoop, says_scoops, says_volume, whole_in }
+import ./reading { says_number, says_scoop, says_scoops, says_servings, says_volume, whole_in }
 import ./recipe { Ingredient, Kind }
 import ./tolerance
 import ./units
 
 pub fn describe_plan(plan: Plan) -> Text {
-  recipe = plan.request.recipe
-  var text = ""
-  if recipe.title is some(title) { text.add("{printf.replace_control_chars(title)}\n") }
+  title = plan.request.recipe.title.map(text => "{printf.replace_control_chars(text)}\n") else ""
+  layout = unicode.format_table(rows(plan), [])
+  "{title}{describe_yield(plan)}\n\n{layout}\n{describe_compromises(plan)}"
+}
 
-  scale = numerals.mixed(plan.servings.over(recipe.serves))
-  text.add("Makes {describe_servings(plan.servings)} ({scale} × the recipe)\n\n")
-  text.add(unicode.format_table(rows(plan), []))
+fn describe_yield(plan: Plan) -> Text {
+  // It gives the servings that the amounts were worked out for, and their ratio to the recipe's.
+  claim any made: Text, scale: Text {
+    result == "Makes " + made + " (" + scale + " × the recipe)"
+      and says_servings(made, plan.servings)
+      and says_number(scale, plan.servings.over(plan.request.recipe.serves))
+  }
 
-  notes = compromises(plan).map(compromise => "- {note(plan, compromise)}\n")
-  text + if notes.is_empty() { "\nNo compromises.\n" } else { "\nCompromises:\n{notes.join("")}" }
+  scale = numerals.mixed(plan.servings.over(plan.request.recipe.serves))
+  "Makes {describe_servings(plan.servings)} ({scale} × the recipe)"
 }
 
 fn rows(plan: Plan) -> List<List<Text>> {
@@ -97,7 +102,18 @@ fn describe_amount(kind: Kind, amount: Fraction) -> Text {
 }
 
 fn describe_servings(servings: Fraction) -> Text {
+  claim says_servings(result, servings)
+
   "{numerals.mixed(servings)} {if Fraction(1).is_below(servings) { "servings" } else { "serving" }}"
+}
+
+fn describe_compromises(plan: Plan) -> Text {
+  claim (result == "No compromises.\n")
+    == (not differ(plan.servings, plan.request.wanted)
+      and every line in plan.lines { not differ(line.amount, line.ideal) })
+
+  notes = compromises(plan).map(compromise => "- {note(plan, compromise)}\n")
+  if notes.is_empty() { "No compromises.\n" } else { "Compromises:\n{notes.join("")}" }
 }
 
 type Compromise = servings | amount(line_at: Size)
@@ -106,10 +122,23 @@ fn compromises(plan: Plan) -> List<Compromise> {
   // Everything that differs from what was asked for is listed, and nothing else is.
   claim result.has(:servings) == differ(plan.servings, plan.request.wanted)
   claim every at, line in plan.lines { result.has(:amount(at)) == differ(line.amount, line.ideal) }
+  claim every each in result {
+    if each is :amount(at) { at < plan.lines.size }
+  }
 
   var found = List<Compromise>()
   if not plan.servings.equals(plan.request.wanted) { found.push(:servings) }
   for at, line in plan.lines {
+    // The prover can do without these, but then it takes a long search.
+    invariant found.has(:servings) == differ(plan.servings, plan.request.wanted)
+    invariant every each in found {
+      if each is :amount(done) { done < at }
+    }
+
+    invariant every done, earlier in plan.lines[..at] {
+      found.has(:amount(done)) == differ(earlier.amount, earlier.ideal)
+    }
+
     if not line.amount.equals(line.ideal) { found.push(:amount(at)) }
   }
 
