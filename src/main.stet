@@ -6,6 +6,7 @@ import ./kitchen
 import ./numerals
 import ./plan { Plan, Request }
 import ./recipe
+import ./refusal { Refusal }
 import ./report
 import ./search
 import ./tolerance { Tolerance }
@@ -62,13 +63,10 @@ fn read_request(options: Options) -> Request {
 fn find_plan(request: Request) -> Plan {
   search.find_plan(request) catch e {
     fail match e {
-      search.Unworkable(refusal) => Failure {
-        cause: :unworkable,
-        message: report.describe_unworkable(request, refusal.stuck),
-      }
+      Refusal(refused) => Failure { cause: :unworkable, message: report.describe_refusal(refused) }
       plan.Flaw(flaw) => Failure {
         cause: :bad_search,
-        message: "a bug: the search's batch broke a rule ({flaw})",
+        message: "a bug: the search's answer broke a rule ({flaw})",
       }
       NoAnswer(_) => Failure { cause: :bad_search, message: "the search gave no answer" }
     }

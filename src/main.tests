@@ -135,7 +135,7 @@ test "titles, comments, sums and tolerances may hold numbers" {
 
 test "it exits with 4, and prints no recipe, if the search goes wrong" {
   proposal = Proposal { servings: Fraction(7), portions: [:items(Nat.from_u64(1)), :scoops([])] }
-  Search.best_batch.answer_next(each(:ok(:found(proposal)), :malformed))
+  Search.best_batch.answer_next(each(:ok(:found(proposal)), :ok(:stuck([])), :malformed))
   expect spoon("custard") == 4 and complained("the search")
 }
 

@@ -55,7 +55,29 @@ spec fn is_scaled(line: Line, serves: Positive, servings: Positive) -> Bool {
     and line.ideal.bottom() == written.bottom() * servings.bottom() * serves.top()
 }
 
-pub type Flaw = wrong_size | yield_too_far | wrong_kind | measure_not_owned | out_of_range
+// Says that the line keeps every rule for this ingredient, in a batch of these servings.
+pub spec fn is_sound(
+  line: Line,
+  ingredient: Ingredient,
+  request: Request,
+  servings: Positive,
+) -> Bool {
+  line.ingredient == ingredient
+    and line.amount.top() > 0
+    and is_measurable(line, request.measures)
+    and is_scaled(line, request.recipe.serves, servings)
+    and is_within(line.amount, line.ideal, ingredient.stray)
+}
+
+// What's wrong with the search's answer. The last two are for a refusal.
+pub type Flaw =
+  | wrong_size
+  | yield_too_far
+  | wrong_kind
+  | measure_not_owned
+  | out_of_range
+  | wrongly_stuck
+  | nothing_stuck
 
 pub fn Plan.checked(request: Request, proposal: Proposal) -> Plan {
   claim if succeeds {
@@ -74,19 +96,13 @@ pub fn Plan.checked(request: Request, proposal: Proposal) -> Plan {
   Plan { request, servings: proposal.servings, lines }
 }
 
-fn checked_line(
+pub fn checked_line(
   request: Request,
   servings: Positive,
   ingredient: Ingredient,
   portion: Portion,
 ) -> Line {
-  claim if succeeds {
-    result.ingredient == ingredient
-      and result.amount.top() > 0
-      and is_measurable(result, request.measures)
-      and is_scaled(result, request.recipe.serves, servings)
-      and is_within(result.amount, result.ideal, ingredient.stray)
-  }
+  claim if succeeds { is_sound(result, ingredient, request, servings) }
 
   amount = match portion {
     :items(count) if ingredient.kind is :whole => Fraction.whole(count)

@@ -4,9 +4,10 @@ import unicode
 import ./fraction { Fraction, Positive }
 import ./kitchen { Measure, Scoop, add_up_to }
 import ./numerals
-import ./plan { Line, Plan, Request, is_measurable }
+import ./plan { Line, Plan, is_measurable }
 import ./reading { says_number, says_scoop, says_scoops, says_servings, says_volume, whole_in }
-import ./recipe { Ingredient, Kind }
+import ./recipe { Kind }
+import ./refusal { Refusal }
 import ./tolerance
 import ./units
 
@@ -167,11 +168,12 @@ fn difference(actual: Fraction, ideal: Positive) -> Text {
   "{share} {if actual.is_below(ideal) { "less" } else { "more" }}"
 }
 
-pub fn describe_unworkable(request: Request, stuck: [Ingredient]) -> Text {
+pub fn describe_refusal(refused: Refusal) -> Text {
+  request = refused.request
   wanted = describe_servings(request.wanted)
   var text = "no batch within {tolerance.percent(request.nearby)} of {wanted} works.\n"
   text.add("For {wanted}, these can't be measured closely enough:\n")
-  for ingredient in stuck {
+  for ingredient in refused.stuck() {
     ideal = ingredient.amount.times(request.wanted).over(request.recipe.serves)
     name = printf.replace_control_chars(ingredient.name)
     allowed = tolerance.percent(ingredient.stray)

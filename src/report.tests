@@ -1,5 +1,5 @@
 import big { Nat }
-import ./plan { Proposal }
+import ./plan { Proposal, Request }
 
 fn crepes(wanted: u64) -> Request {
   Request {
@@ -51,7 +51,8 @@ test "each compromise has a note" {
 
 test "a refusal says what couldn't be measured" {
   request = crepes(1)
-  expect describe_unworkable(request, request.recipe.ingredients[..1]) == """
+  milk: List<Scoop> = [Scoop { measure: request.measures[0], times: Nat.from_u64(4) }]
+  expect describe_refusal(Refusal.checked(request, [none, some(:scoops(milk))])) == """
     no batch within 25% of 1 serving works.
     For 1 serving, these can't be measured closely enough:
     - eggs: 1/2 (10% allowed)

@@ -1,4 +1,4 @@
-"""Finds the most convenient batch of a recipe. plan.stet checks whatever this proposes."""
+"""Finds the most convenient batch of a recipe. plan.stet and refusal.stet check its answer."""
 import math
 from fractions import Fraction
 from typing import NamedTuple
@@ -27,9 +27,11 @@ class Need(NamedTuple):
     ingredient: stet.Ingredient
     per_serving: Fraction
     stray: Fraction
-    scooper: Scooper
+    scooper: Scooper | None  # It's None if the cook has nothing to measure this with.
 
     def handiest(self, servings):
+        if self.scooper is None:
+            return None
         return self.scooper.handiest(self.per_serving * servings, self.stray)
 
     def raise_to_fit(self, servings):
@@ -59,9 +61,9 @@ def list_needs(recipe, volumes, most_servings):
     ceiling = 2 * max(exact(each.amount) for each in recipe.ingredients) * most_servings / serves
     sizes = {stet.Kind.whole: [Fraction(1)], stet.Kind.measured: [exact(each) for each in volumes]}
     kinds = {each.kind for each in recipe.ingredients}
-    scoopers = {kind: Scooper(sizes[kind], ceiling) for kind in kinds}
+    scoopers = {kind: Scooper(sizes[kind], ceiling) for kind in kinds if sizes[kind]}
     return [
-        Need(each, exact(each.amount) / serves, exact(each.stray), scoopers[each.kind])
+        Need(each, exact(each.amount) / serves, exact(each.stray), scoopers.get(each.kind))
         for each in recipe.ingredients
     ]
 
@@ -111,13 +113,19 @@ def portion(need, way, measures):
     )
 
 
-def best_batch(request, volumes):
-    measured = [each for each in request.recipe.ingredients if each.kind == stet.Kind.measured]
-    if measured and not volumes:
-        return stet.Answer.stuck(measured)
+def refusal(needs, wanted, measures):
+    """Shows how to measure each ingredient for the servings wanted, with None for a stuck one."""
+    ways = [need.handiest(wanted) for need in needs]
+    return stet.Answer.stuck(
+        [portion(need, way, measures) if way else None for need, way in zip(needs, ways)]
+    )
 
+
+def best_batch(request, volumes):
     wanted, nearby = exact(request.wanted), exact(request.nearby)
     needs = list_needs(request.recipe, volumes, wanted * (1 + nearby))
+    if any(need.scooper is None for need in needs):
+        return refusal(needs, wanted, request.measures)
 
     def is_nearby(servings):
         return abs(servings - wanted) <= wanted * nearby
@@ -130,7 +138,7 @@ def best_batch(request, volumes):
     batches = [try_batch(needs, servings, wanted) for servings in sizes if is_nearby(servings)]
     best = min(filter(None, batches), default=None)
     if best is None:
-        return stet.Answer.stuck([need.ingredient for need in needs if not need.handiest(wanted)])
+        return refusal(needs, wanted, request.measures)
 
     servings = stet.Fraction(best.servings.numerator, best.servings.denominator)
     portions = [portion(need, way, request.measures) for need, way in zip(needs, best.ways)]

@@ -1,25 +1,24 @@
 // Asks Python for the most convenient batch. search.py answers the port.
 import ./fraction { Fraction }
-import ./plan { Plan, Proposal, Request }
-import ./recipe { Ingredient }
+import ./plan { Plan, Portion, Proposal, Request }
+import ./refusal { Refusal }
 
-// `stuck` lists the ingredients that can't be measured at the servings wanted.
-pub type Answer = found(Proposal) | stuck(List<Ingredient>)
+// `stuck` has each ingredient's portion for the servings wanted, or none if it can't be measured.
+pub type Answer = found(Proposal) | stuck(List<Portion?>)
 
 pub port Search {
   // `volumes` has the teaspoons that each of the request's measures holds.
   best_batch(request: Request, volumes: [Fraction]) readonly within forever -> Answer
 }
 
-pub data Unworkable { stuck: List<Ingredient> }
-
 pub fn find_plan(request: Request) -> Plan {
   claim if succeeds { result.request == request }
+  claim if fails Refusal(refused) { refused.request == request }
 
   volumes = request.measures.map(measure => measure.volume())
   :ok(answer) = Search.best_batch(request, volumes) else fail NoAnswer {}
   match answer {
     :found(proposal) => Plan.checked(request, proposal)
-    :stuck(stuck) => fail Unworkable { stuck }
+    :stuck(portions) => fail Refusal.checked(request, portions)
   }
 }

@@ -42,16 +42,28 @@ test "an amount strays only when that saves enough" {
   expect measure_out("7/9 whole egg +-30%") == "1"
 }
 
+// Returns the names in the refusal.
+fn stuck_in(request: Request) -> List<Text> {
+  _ = find_plan(request) catch Refusal(refused) {
+    return refused.stuck().map(ingredient => copy ingredient.name)
+  }
+
+  []
+}
+
 test "the ingredients that can't be measured are named" {
   request = ask("serves 2\n1 whole egg\n1 cup milk\n1/4 tsp salt", 1)
-  expect find_plan(request) fails Unworkable {
-    stuck: [Ingredient { name: "egg", .. }, Ingredient { name: "salt", .. }],
-  }
+  expect stuck_in(request) == ["egg", "salt"]
+}
+
+test "without measures, a whole ingredient that's stuck is named too" {
+  request = ask("serves 2\n1 whole egg\n1 cup milk\n2 whole figs", 1, "")
+  expect stuck_in(request) == ["egg", "milk"]
 }
 
 test "without measures, only whole things can be used" {
   expect measure_out("2 whole eggs", "") == "2"
-  expect measure_out("1 cup milk", "") fails Unworkable { .. }
+  expect measure_out("1 cup milk", "") fails Refusal { .. }
 }
 
 fn yield_of(text: Str, wanted: u64, nearby_percent: u64 = 35) -> Text {
@@ -61,7 +73,7 @@ fn yield_of(text: Str, wanted: u64, nearby_percent: u64 = 35) -> Text {
 test "the batch moves to fit whole eggs" {
   expect yield_of("serves 9\n1 whole egg\n1 cup milk", 7) == "9"
   expect yield_of("serves 7\n3 whole eggs", 5) == "4 2/3"
-  expect yield_of("serves 9\n1 whole egg\n1 cup milk", 7, 28) fails Unworkable { .. }
+  expect yield_of("serves 9\n1 whole egg\n1 cup milk", 7, 28) fails Refusal { .. }
 }
 
 test "a batch is found far from any round size, or at the very edge of nearby" {
@@ -87,6 +99,11 @@ test "a wrong proposal never becomes a plan" {
   proposal = Proposal { servings: Fraction(1), portions: [:items(Nat.from_u64(3))] }
   Search.best_batch.answer_next(:ok(:found(proposal)))
   expect measure_out("2 whole eggs") fails plan.Flaw.out_of_range
+}
+
+test "a wrong refusal is never passed on" {
+  Search.best_batch.answer_next(:ok(:stuck([none])))
+  expect measure_out("2 whole eggs") fails plan.Flaw.wrongly_stuck
 }
 
 // The model counts in whole teaspoons, and tries every amount.
@@ -128,7 +145,7 @@ test "no other amount or combination takes less effort" (
 
   request = ask("serves 1\n{ideal} tsp oil +-{stray}%", 1, list_spoons(spoons))
   if efforts.is_empty() {
-    expect find_plan(request) fails Unworkable { .. }
+    expect find_plan(request) fails Refusal { .. }
     return
   }
 
@@ -153,7 +170,7 @@ fn works(written: [Written], spoons: [Spoon], top: Int, bottom: Int) -> Bool {
   })
 }
 
-test "a request is refused just when no nearby batch works" (
+test "a request is refused just when no nearby batch works, and names just what's stuck" (
   written: [Written; 3],
   spoons: [Spoon; 2],
   serves: Count,
@@ -180,6 +197,7 @@ test "a request is refused just when no nearby batch works" (
   if is_workable {
     expect find_plan(request).lines.size == 3
   } else {
-    expect find_plan(request) fails Unworkable { stuck: [_, ..] }
+    stuck = [0, 1, 2].filter(at => not works([written[at]], spoons, wanted, serves))
+    expect not stuck.is_empty() and stuck_in(request) == stuck.map(at => "x{at}")
   }
 }

@@ -1,0 +1,104 @@
+// A request that no nearby batch meets, and the ingredients in the way. The search has to show how
+// it would measure each of the others, so that its list can be checked here.
+import ./plan { Flaw, Line, Portion, Request, is_sound }
+import ./recipe { Ingredient }
+import ./tolerance { allows_a_whole_number, no_whole_number_within }
+
+// `lines` has each ingredient's line for the servings wanted, or none if it's stuck.
+pub type Refusal { pub readonly request: Request, pub readonly lines: List<Line?> }
+  claim @lines.size == @request.recipe.ingredients.size
+  claim any line in @lines { line is none }
+
+  // **None is missed.** An ingredient that isn't stuck can be measured, by the rules for a Plan.
+  claim every at, ingredient in @request.recipe.ingredients {
+    if @lines[at] is some(line) { is_sound(line, ingredient, @request, @request.wanted) }
+  }
+
+  // **None is plainly blamed in error.** That settles it for an ingredient that won't divide. To
+  // rule out every mix of measures would take a second search.
+  claim every at, ingredient in @request.recipe.ingredients {
+    if @lines[at] is none { has_no_plain_way(ingredient, @request) }
+  }
+
+// Says that no number of whole items, or of scoops of any one measure, is within range.
+spec fn has_no_plain_way(ingredient: Ingredient, request: Request) -> Bool {
+  opaque
+  top = ingredient.amount.top() * request.wanted.top() * request.recipe.serves.bottom()
+  bottom = ingredient.amount.bottom() * request.wanted.bottom() * request.recipe.serves.top()
+  match ingredient.kind {
+    :whole => no_whole_number_within(top, bottom, ingredient.stray)
+    :measured => every measure in request.measures {
+      teaspoons_top = measure.count.top() * measure.unit.teaspoons
+      no_whole_number_within(top * measure.count.bottom(), bottom * teaspoons_top, ingredient.stray)
+    }
+  }
+}
+
+// `portions` has one for each ingredient at the servings wanted, or none where the search has none.
+pub fn Refusal.checked(request: Request, portions: [Portion?]) -> Refusal {
+  claim if succeeds { result.request == request }
+
+  ingredients = request.recipe.ingredients
+  if portions.size != ingredients.size { fail Flaw.wrong_size }
+
+  var lines = List<Line?>()
+  for at, ingredient in ingredients {
+    invariant lines.size == at
+    invariant every done, earlier in ingredients[..at] {
+      if lines[done] is some(line) { is_sound(line, earlier, request, request.wanted) }
+    }
+
+    invariant every done, earlier in ingredients[..at] {
+      if lines[done] is none { has_no_plain_way(earlier, request) }
+    }
+
+    if portions[at] is some(portion) {
+      lines.push(plan.checked_line(request, request.wanted, ingredient, portion))
+    } else {
+      if has_plain_way(ingredient, request) { fail Flaw.wrongly_stuck }
+      lines.push(none)
+    }
+  }
+
+  if not lines.any(line => line is none) { fail Flaw.nothing_stuck }
+  Refusal { request, lines }
+}
+
+fn has_plain_way(ingredient: Ingredient, request: Request) -> Bool {
+  claim result == not has_no_plain_way(ingredient, request)
+
+  ideal = ingredient.amount.times(request.wanted).over(request.recipe.serves)
+  match ingredient.kind {
+    :whole => allows_a_whole_number(ingredient.stray, ideal)
+    :measured => {
+      for measure in request.measures {
+        if allows_a_whole_number(ingredient.stray, ideal.over(measure.volume())) { return true }
+      }
+
+      false
+    }
+  }
+}
+
+// Returns the ingredients that can't be measured at the servings wanted, in the recipe's order.
+pub fn Refusal.stuck(self) -> List<Ingredient> {
+  claim result.size > 0
+  claim every at, ingredient in @request.recipe.ingredients {
+    if @lines[at] is none { result.has(ingredient) }
+  }
+
+  claim every ingredient in result {
+    @request.recipe.ingredients.has(ingredient) and has_no_plain_way(ingredient, @request)
+  }
+
+  var stuck = List<Ingredient>()
+  for at, ingredient in @request.recipe.ingredients {
+    invariant every listed in stuck {
+      @request.recipe.ingredients.has(listed) and has_no_plain_way(listed, @request)
+    }
+
+    if @lines[at] is none { stuck.push(ingredient) }
+  }
+
+  stuck
+}

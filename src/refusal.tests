@@ -1,0 +1,34 @@
+import big { Nat }
+import ./fraction { Fraction }
+import ./kitchen { Scoop }
+
+// Halves a recipe whose egg and salt are stuck, and whose figs and milk aren't.
+fn refuse(portions: [Portion?], text: Str = "1 whole egg\n1 tsp salt") -> List<Text> {
+  request = Request {
+    recipe: recipe.parse("serves 2\n2 whole figs\n1 cup milk\n{text}", Fraction(1, 20)),
+    measures: kitchen.parse_measures("1 cup, 1/2 cup"),
+    wanted: Fraction(1),
+    nearby: Fraction(0),
+  }
+
+  Refusal.checked(request, portions).stuck().map(ingredient => copy ingredient.name)
+}
+
+fn items(count: u64) -> Portion { :items(Nat.from_u64(count)) }
+
+fn scoop(measure: Str) -> Portion {
+  :scoops([Scoop { measure: kitchen.parse_measures(measure)[0], times: Nat.from_u64(1) }])
+}
+
+expect refuse([items(1), scoop("1/2 cup"), none, none]) == ["egg", "salt"]
+
+expect refuse([items(1), scoop("1/2 cup"), none]) fails :wrong_size
+expect refuse([items(1), scoop("1/2 cup")], "") fails :nothing_stuck
+
+// A stuck ingredient can't be left off the list.
+expect refuse([items(1), scoop("1/2 cup"), items(each(0, 1)), none]) fails :out_of_range
+expect refuse([items(1), scoop("1/2 cup"), none, scoop("1/2 tsp")]) fails :measure_not_owned
+
+// Nor can one that's easy to measure be put on it.
+expect refuse([none, scoop("1/2 cup"), none, none]) fails :wrongly_stuck
+expect refuse([items(1), none, none, none]) fails :wrongly_stuck
