@@ -22,7 +22,7 @@
 - A whole ingredient may be a fraction in the recipe, as in `1/2 whole onion`, but never in the result. Each item counts as one scoop.
 - The yield may be a fraction of a serving. It's printed exactly, while a note's percentage is rounded to one place, and says so.
 - Scoops are level, and are only added. Nothing is half filled or taken back out.
-- Of two equally convenient batches, the one nearer to the servings wanted wins, and then the smaller.
+- Of two equally convenient batches, the one nearer to the servings wanted wins, and then the smaller. Nearness is counted in servings, so 2 and 4 are equally near to 3.
 - A line with any other unit, or with none, is refused, so that `200 g butter` isn't taken for 200 whole things.
 - Even where rule 8 allows it, a name is refused if it starts with a unit or holds a volume, as in `2 whole cups oil` or `V8 1/2 cup`. So is one that ends in a percentage, unless a tolerance follows it.
 - In a name, the digits and letters of any script count, as do superscripts, fractions such as ⅕, and typeset or no-break hyphens. A dash isn't a hyphen.

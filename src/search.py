@@ -49,7 +49,7 @@ class Batch(NamedTuple):
     """A workable batch. More convenient ones sort first."""
 
     effort: Fraction
-    stretch: Fraction
+    distance: Fraction  # In servings, as --nearby and the yield's note measure it.
     servings: Fraction
     ways: list[Way]
 
@@ -101,8 +101,8 @@ def try_batch(needs, servings, wanted):
         ways.append(way)
 
     effort = sum(way.effort + (COMPROMISE_COST if way.stretch > 1 else 0) for way in ways)
-    strayed = stretch(servings, wanted)
-    return Batch(effort * strayed**YIELD_POWER, strayed, servings, ways)
+    effort *= stretch(servings, wanted) ** YIELD_POWER
+    return Batch(effort, abs(servings - wanted), servings, ways)
 
 
 def portion(need, way, measures):

@@ -95,6 +95,30 @@ test "an exact batch beats a slightly nearer one in which everything strays" {
   expect yield_of(pancakes, 7) == "9" and yield_of(pancakes, 15) == "18"
 }
 
+fn winner(text: Str, wanted: u64, measures: Str) -> Text {
+  numerals.mixed(find_plan(ask(text, wanted, measures, 50)).servings)
+}
+
+// In each of these ties, the same request changed a little shows that the loser was in reach.
+test "of two equally convenient batches, the nearer wins though it's larger" {
+  // 3 servings take 27 scoops. 2 take 8, which count as 8 × (3/2)³.
+  expect winner("serves 2\n6 whole figs\n16 tsp oil\n16 tsp milk", 3, "16 tsp, 1 tsp") == "3"
+  expect winner("serves 2\n6 whole figs\n18 tsp oil\n18 tsp milk", 3, "18 tsp, 1 tsp") == "2"
+}
+
+test "of two equally convenient batches, the nearer wins when it's smaller" {
+  // 4 and 9 servings each take one scoop, and each is 3/2 times away from 6.
+  expect winner("serves 6\n6 tsp oil", 6, "4 tsp, 9 tsp") == "4"
+  expect winner("serves 6\n6 tsp oil", 6, "2 1/2 tsp, 9 tsp") == "9"
+}
+
+test "of two equally convenient batches that are equally near, the smaller wins" {
+  // 2 servings take 512 scoops and 4 take 729, and 512 × (3/2)³ = 729 × (4/3)³.
+  text = "serves 2\n217 whole nuts\n" + "1 tsp spice\n".repeat(295)
+  expect winner(text, 3, "1 tsp, 2 tsp") == "2"
+  expect winner(text + "1 tsp spice", 3, "1 tsp, 2 tsp") == "4"
+}
+
 test "a wrong proposal never becomes a plan" {
   proposal = Proposal { servings: Fraction(1), portions: [:items(Nat.from_u64(3))] }
   Search.best_batch.answer_next(:ok(:found(proposal)))
