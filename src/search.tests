@@ -1,4 +1,5 @@
 import big { Nat }
+import random
 import ./kitchen
 import ./numerals
 import ./plan { Line }
@@ -223,5 +224,146 @@ test "a request is refused just when no nearby batch works, and names just what'
   } else {
     stuck = [0, 1, 2].filter(at => not works([written[at]], spoons, wanted, serves))
     expect not stuck.is_empty() and stuck_in(request) == stuck.map(at => "x{at}")
+  }
+}
+
+// The rest is a plain model of README.md's "How it chooses". Here a scale is top / bottom recipes.
+type Scale = (Int, Int)
+
+// Volumes are in parts of a teaspoon, so that measures can be halves and thirds.
+type Parts = Int where 1 <= it <= 6
+type Lines = List<Written> where 1 <= it.size <= 3
+type Case { written: Lines, spoons: [Spoon; 3], parts: Parts, serves: Count, wanted: Count }
+
+fn Case.request(self, nearby: Percent) -> Request {
+  var text = "serves {@serves}"
+  for at, each in @written {
+    amount = if each.is_whole { "{each.amount} whole" } else { "{each.amount}/{@parts} tsp" }
+    text.add("\n{amount} x{at} +-{each.stray}%")
+  }
+
+  ask(text, u64(@wanted), @spoons.map(spoon => "{spoon}/{@parts} tsp").join(", "), u64(nearby))
+}
+
+fn Case.servings(self, scale: Scale) -> Fraction { Fraction(u64(scale.0 * @serves), u64(scale.1)) }
+
+// Returns every nearby scale that's worth trying and that works.
+fn Case.candidates(self, nearby: Percent) -> List<Scale> {
+  // The nearest that works on either side is at the edge of some ingredient's range.
+  var edges: List<Scale> = [(@wanted, @serves)], steps: List<Scale> = [(1, @serves), (1, 2)]
+  for each in @written {
+    if each.is_whole { steps.push((1, each.amount)) }
+    for amount in 1..=2 * each.amount * @wanted / @serves + 1 {
+      edges.push((amount * 100, each.amount * (100 + each.stray)))
+      edges.push((amount * 100, each.amount * (100 - each.stray)))
+    }
+  }
+
+  var workable = edges.filter(scale => @is_allowed(scale, nearby))
+  workable.sort_with((a, b) => a.0 * b.1 < b.0 * a.1)
+  var scales = List<Scale>()
+  if workable.first_where(s => s.0 * @serves >= @wanted * s.1) is some(up) { scales.push(up) }
+  if workable.last_where(s => s.0 * @serves <= @wanted * s.1) is some(down) { scales.push(down) }
+
+  for (top, bottom) in steps {
+    exact_top = @wanted * bottom
+    for count in exact_top / (@serves * top) - 1..=exact_top.ceil_div(@serves * top) + 1 {
+      if @is_allowed((count * top, bottom), nearby) { scales.push((count * top, bottom)) }
+    }
+  }
+
+  scales
+}
+
+fn Case.is_allowed(self, scale: Scale, nearby: Percent) -> Bool {
+  (top, bottom) = scale
+  100 * (top * @serves - @wanted * bottom).abs() <= nearby * @wanted * bottom
+    and works(@written, @spoons, top, bottom)
+}
+
+// Returns the least effort for this ingredient, and half a scoop more if that way isn't exact.
+fn Case.charge(self, each: Written, scale: Scale) -> Fraction {
+  ideal = each.amount * scale.0
+  var ways = List<(Fraction, Bool)>()
+  for amount, fewest in fewest_scoops(
+    if each.is_whole { [1] } else { @spoons },
+    2 * ideal / scale.1,
+  ) {
+    gap = (amount * scale.1 - ideal).abs()
+    if fewest is some(scoops) and 100 * gap <= each.stray * ideal {
+      cost =
+        weighed(Fraction(u64(scoops)), Fraction(u64(amount * scale.1)), Fraction(u64(ideal)), 4)
+      ways.push((cost, gap == 0))
+    }
+  }
+
+  ways.sort_with((a, b) => if a.0.equals(b.0) { a.1 and not b.1 } else { a.0.is_below(b.0) })
+  (least, is_exact) = ways[0]
+  if is_exact { least } else { least.plus(Fraction(1, 2)) }
+}
+
+// Multiplies the cost by the larger of `a` and `b` over the smaller, to this power.
+fn weighed(cost: Fraction, a: Fraction, b: Fraction, power: Int) -> Fraction {
+  var total = cost
+  for _ in 0..power {
+    total = total.times(if a.is_below(b) { b.over(a) } else { a.over(b) })
+  }
+
+  total
+}
+
+// Returns a batch's effort, its distance from the servings wanted, and its servings.
+fn Case.rank(self, scale: Scale) -> [Fraction; 3] {
+  var total = Fraction(0)
+  for each in @written { total = total.plus(@charge(each, scale)) }
+  servings = @servings(scale)
+  wanted = Fraction(u64(@wanted))
+  [weighed(total, servings, wanted, 3), servings.distance(wanted), servings]
+}
+
+fn is_better(a: [Fraction; 3], b: [Fraction; 3]) -> Bool {
+  for at in 0..3 {
+    if not a[at].equals(b[at]) { return a[at].is_below(b[at]) }
+  }
+
+  false
+}
+
+fn expect_models_choice(case: Case, nearby: Percent) {
+  var ranks = case.candidates(nearby).map(scale => case.rank(scale))
+  ranks.sort_with((a, b) => is_better(a, b))
+  request = case.request(nearby)
+  if ranks.first() is some([_, _, servings]) {
+    expect numerals.mixed(find_plan(request).servings) == numerals.mixed(servings)
+  } else {
+    stuck = [0, 1, 2].first_items(case.written.size)
+      .filter(at => not works([case.written[at]], case.spoons, case.wanted, case.serves))
+    expect not stuck.is_empty() and stuck_in(request) == stuck.map(at => "x{at}")
+  }
+}
+
+test "the batch that wins is the model's" (case: Case, nearby: Percent) {
+  expect_models_choice(case, nearby)
+}
+
+// Drawn values lean toward the ends of their ranges, where there's seldom much to choose between.
+test "the batch that wins is the model's, on evenly spread cases" {
+  var rng = random.new(each(0..10))
+  for _ in 0..40 {
+    written = List.filled_by(1 + rng.below(3), _ => Written {
+      is_whole: rng.below(3) == 0,
+      amount: 1 + rng.below(12),
+      stray: rng.below(2) * rng.below(41),
+    })
+
+    case = Case {
+      written,
+      spoons: [1 + rng.below(4), 1 + rng.below(8), 1 + rng.below(16)],
+      parts: 1 + rng.below(6),
+      serves: 1 + rng.below(12),
+      wanted: 1 + rng.below(12),
+    }
+
+    expect_models_choice(case, rng.below(41))
   }
 }
