@@ -83,6 +83,11 @@ test "a batch is found far from any round size, or at the very edge of nearby" {
   expect yield_of("serves 3\n1 whole egg", 4, 25) == "3"
 }
 
+test "a batch is found where an amount is over twice what the servings wanted call for" {
+  request = ask("serves 1\n10 tsp oil +-30%", 1, "22 tsp, 100 tsp", 90)
+  expect describe(find_plan(request).lines[0]) == "1x22 tsp"
+}
+
 test "a nearby batch wins if it saves many scoops, but not just by being smaller" {
   expect yield_of("serves 24\n1 cup oats\n1 cup milk", 23) == "24"
   expect yield_of("serves 1\n1 cup oats\n1 cup milk", 10) == "10"

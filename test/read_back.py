@@ -1,5 +1,6 @@
 #!/usr/bin/env python3
 """Scales random recipes with the built program, and checks each rule against the printed text."""
+import math
 import os
 import random
 import re
@@ -38,6 +39,7 @@ def check_output(output, ingredients, serves, wanted, owned):
     made, scale = map(number, re.fullmatch(r"Makes (.+) servings? \((.+) × .*", heading).groups())
     assert scale == made / serves and abs(made - wanted) <= wanted * Fraction(35, 100)
     check_note(notes.get("The yield"), made, wanted)
+    assert made == wanted or f"than the {wanted} serving" in notes["The yield"]
 
     for (name, count, unit, stray), row in zip(ingredients, table.splitlines(), strict=True):
         cells = re.split(r"  +", row)
@@ -51,6 +53,33 @@ def check_output(output, ingredients, serves, wanted, owned):
             assert sum(int(times) * volume(measure) for times, measure in scoops) == amount
         assert abs(amount - ideal) <= ideal * Fraction(stray, 100)
         check_note(notes.get(name), amount, ideal)
+        assert amount == ideal or notes[name].endswith(f"({stray}% allowed).")
+
+
+def can_make(ideal, stray, sizes):
+    """Tries every amount in quarters, which each of the sizes is a whole number of."""
+    low, high = (4 * ideal * Fraction(100 + sign * stray, 100) for sign in (-1, 1))
+    steps, reached = [int(4 * size) for size in sizes], {0}
+    for quarters in range(1, math.floor(high) + 1):
+        if any(quarters - step in reached for step in steps):
+            reached.add(quarters)
+    return max(reached) >= low
+
+
+def check_refusal(message, ingredients, serves, wanted, owned):
+    heading, _, *listed, _ = message.splitlines()
+    assert re.fullmatch(rf"spoon: no batch within 35% of {wanted} servings? works\.", heading)
+
+    stuck = []
+    for name, count, unit, stray in ingredients:
+        read = number if unit == "whole" else volume
+        ideal = read(count if unit == "whole" else f"{count} {unit}") * Fraction(wanted, serves)
+        if not can_make(ideal, stray, [1] if unit == "whole" else map(volume, owned)):
+            stuck.append((name, read, ideal, stray))
+
+    assert stuck
+    for (name, read, ideal, stray), line in zip(stuck, listed, strict=True):
+        assert read(re.fullmatch(rf"- {name}: (.+) \({stray}% allowed\)", line)[1]) == ideal
 
 
 def try_recipe(rng):
@@ -70,6 +99,7 @@ def try_recipe(rng):
     try:
         if run.returncode == 1:
             assert run.stdout == "" and "no batch" in run.stderr
+            check_refusal(run.stderr, ingredients, serves, wanted, owned)
             return False
         assert run.returncode == 0
         check_output(run.stdout, ingredients, serves, wanted, owned)
@@ -81,3 +111,4 @@ def try_recipe(rng):
 
 found = sum(try_recipe(random.Random(seed)) for seed in range(200))
 assert found >= 100, f"only {found} recipes had a batch, which is too few to show much"
+assert found <= 180, f"only {200 - found} recipes were refused, which is too few to show much"
