@@ -1,5 +1,6 @@
 // spoon [RECIPE] --serves N --measures LIST [--stray PERCENT] [--nearby PERCENT]
 import cli
+import glue
 import io
 import printf
 import ./kitchen
@@ -67,6 +68,10 @@ fn find_plan(request: Request) -> Plan {
       plan.Flaw(flaw) => Failure {
         cause: :bad_search,
         message: "a bug: the search's answer broke a rule ({flaw})",
+      }
+      glue.LibraryError(error) => Failure {
+        cause: :bad_search,
+        message: "the search failed: {error}",
       }
       NoAnswer(_) => Failure { cause: :bad_search, message: "the search gave no answer" }
     }

@@ -1,5 +1,6 @@
 // These tests run the real main, and the real Python.
 import big { Nat }
+import glue
 import system { FakeDisk, FakeEnv, FakeStdout }
 import unix { FakeStderr }
 import ./fraction { Fraction }
@@ -137,6 +138,11 @@ test "it exits with 4, and prints no recipe, if the search goes wrong" {
   proposal = Proposal { servings: Fraction(7), portions: [:items(Nat.from_u64(1)), :scoops([])] }
   Search.best_batch.answer_next(each(:ok(:found(proposal)), :ok(:stuck([])), :malformed))
   expect spoon("custard") == 4 and complained("the search")
+}
+
+test "it exits with 4 if Python raises an exception" {
+  Search.best_batch.answer_next(:failed(glue.LibraryError { message: "division by zero" }))
+  expect spoon("custard") == 4 and complained("the search failed: division by zero")
 }
 
 test "a recipe can't send control characters to the terminal" {

@@ -1,4 +1,5 @@
 // Asks Python for the most convenient batch. search.py answers the port.
+import glue
 import ./fraction { Fraction }
 import ./plan { Plan, Portion, Proposal, Request }
 import ./refusal { Refusal }
@@ -8,7 +9,8 @@ pub type Answer = found(Proposal) | stuck(List<Portion?>)
 
 pub port Search {
   // `volumes` has the teaspoons that each of the request's measures holds.
-  best_batch(request: Request, volumes: [Fraction]) readonly within forever -> Answer
+  best_batch(request: Request, volumes: [Fraction]) readonly within forever
+    -> ok(Answer) | failed(glue.LibraryError)
 }
 
 pub fn find_plan(request: Request) -> Plan {
@@ -16,9 +18,10 @@ pub fn find_plan(request: Request) -> Plan {
   claim if fails Refusal(refused) { refused.request == request }
 
   volumes = request.measures.map(measure => measure.volume())
-  :ok(answer) = Search.best_batch(request, volumes) else fail NoAnswer {}
-  match answer {
-    :found(proposal) => Plan.checked(request, proposal)
-    :stuck(portions) => fail Refusal.checked(request, portions)
+  match Search.best_batch(request, volumes) {
+    :ok(:found(proposal)) => Plan.checked(request, proposal)
+    :ok(:stuck(portions)) => fail Refusal.checked(request, portions)
+    :failed(error) => fail error
+    :timed_out | :canceled | :malformed => fail NoAnswer {}
   }
 }
