@@ -67,11 +67,7 @@ fn common_denominator(scoops: [Scoop]) -> Nat {
   claim every scoop in scoops { result.value() % scoop.measure.count.bottom() == 0 }
 
   var product = Nat.from_u64(1)
-  for at, scoop in scoops {
-    invariant every done in scoops[..at] { product.value() % done.measure.count.bottom() == 0 }
-
-    product = product.mul(scoop.measure.count.denominator)
-  }
+  for scoop in scoops { product = product.mul(scoop.measure.count.denominator) }
 
   product
 }

@@ -13,7 +13,6 @@ pub proof fn digits_read_back(whole: Int, top: Int, bottom: Int) {
   decimal_back(top)
   decimal_back(bottom)
   cut_join(decimal(top), '/', decimal(bottom))
-  cut_join(decimal(whole), ' ', decimal(top))
   cut_join(decimal(whole) + " " + decimal(top), '/', decimal(bottom))
 }
 
@@ -69,5 +68,4 @@ pub proof fn scoop_reads_back(scoop: Scoop, label: [u8]) {
   claim is_term(decimal(scoop.times.value()) + " × " + label)
 
   decimal_back(scoop.times.value())
-  cut_join(decimal(scoop.times.value()), ' ', "× " + label)
 }

@@ -45,10 +45,6 @@ pub fn Refusal.checked(request: Request, portions: [Portion?]) -> Refusal {
   for at, ingredient in ingredients {
     invariant lines.size == at
     invariant every done, earlier in ingredients[..at] {
-      if lines[done] is some(line) { is_sound(line, earlier, request, request.wanted) }
-    }
-
-    invariant every done, earlier in ingredients[..at] {
       if lines[done] is none { has_no_plain_way(earlier, request) }
     }
 
@@ -93,10 +89,6 @@ pub fn Refusal.stuck(self) -> List<Ingredient> {
 
   var stuck = List<Ingredient>()
   for at, ingredient in @request.recipe.ingredients {
-    invariant every listed in stuck {
-      @request.recipe.ingredients.has(listed) and has_no_plain_way(listed, @request)
-    }
-
     if @lines[at] is none { stuck.push(ingredient) }
   }
 

@@ -84,6 +84,8 @@ fn describe_scoops(scoops: [Scoop]) -> Text {
   claim if scoops.size > 0 { says_scoops(result, scoops) }
 
   terms = scoops.map(scoop => describe_scoop(scoop))
+
+  // No scoop's text holds a comma, so the list splits back into the same scoops.
   proof if terms.size > 0 { reading.terms_read_back(terms, ", ") }
   terms.join(", ")
 }
@@ -130,7 +132,7 @@ fn compromises(plan: Plan) -> List<Compromise> {
   var found = List<Compromise>()
   if not plan.servings.equals(plan.request.wanted) { found.push(:servings) }
   for at, line in plan.lines {
-    // The prover can do without these, but then it takes a long search.
+    // These say which lines are listed so far, which saves the prover a long search.
     invariant found.has(:servings) == differ(plan.servings, plan.request.wanted)
     invariant every each in found {
       if each is :amount(done) { done < at }

@@ -71,7 +71,5 @@ proof fn neighbors_decide(below: Nat, above: Nat, top: Int, bottom: Int, toleran
       is_whole_within(below.value(), top, bottom, tolerance)
         or is_whole_within(above.value(), top, bottom, tolerance)
     }
-  } by {
-    cases count.value() <= below.value()
   }
 }
