@@ -15,6 +15,7 @@
 6. I'm told of every compromise.
 7. I'm only told that no batch works if no nearby one does.
 8. No printed name holds a number, unless it's directly followed by `%` or by a hyphen and a letter, or is directly after a letter.
+9. A refusal names every ingredient that can't be measured for the servings wanted, and no other.
 
 ## Other rules
 - An amount or a yield at the very edge of its range is allowed.

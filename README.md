@@ -21,7 +21,7 @@ Build it with `stet build`, which needs Python 3.11 or later and a C compiler. T
 
 With no file, it reads standard input. `--nearby 10%` sets how far the yield may be from the servings wanted (35% by default). `--stray 2%` sets how far an ingredient may stray if its line doesn't say (5% by default).
 
-It exits with 1 if no nearby batch works, and names the ingredients in the way. 2 means bad input, 3 lost output, and 4 that the search failed.
+It exits with 1 if no nearby batch works, and names the ingredients in the way. 2 means bad input, 3 lost output, and 4 that the search failed. If the search runs out of memory, it stops with 101.
 
 ## Writing a recipe
     # The title is optional.
@@ -47,16 +47,28 @@ The search is in Python, on its `fractions` module. It tries the servings wanted
 An ordinary recipe takes a fraction of a second. Two thousand ingredients take half a minute, as can a catering batch whose measures are all long decimals.
 
 ## What's proved
-Nothing is proved about the Python. Its answer is checked on every run, and it's proved that any batch that passes keeps these rules:
+Nothing is proved about the Python. Its answer is checked on every run, and it's proved that any batch that passes keeps these rules, and that no other is printed:
 - Ingredients that won't divide come in whole numbers.
 - Only your measures are used, and the scoops add up to exactly the ingredient's amount.
 - Every ingredient is there, and is within its allowed range for the batch that's made.
 - The yield is within `--nearby` of the servings wanted.
 
-It's also proved that the yield, and each ingredient, is on the list of compromises just when it isn't exact.
+The proofs go on to the text, as a cook would read it (src/reading.stet):
+- Every ingredient has a row. Its amount is written exactly, and in digits alone if it won't divide.
+- The scoops in a row name your measures, and add up to exactly the amount in that row.
+- The "Makes" line gives the very yield that the amounts were worked out for.
+- The yield, and each ingredient, is on the list of compromises just when it isn't exact. "No compromises" is said just when everything is exact.
+
+A refusal is checked on every run too. It's proved that in any that passes, for the servings wanted:
+- At least one ingredient is blamed, and every one that isn't can be measured.
+- If a blamed ingredient won't divide, no whole number of it is in range.
+- If it's scooped, no number of scoops of any one measure is in range. That no mix of measures would do is only tested.
+
+These proofs start from the recipe and the options as they were read. They end at each row's cells, the "Makes" line, and the lists of compromises and of blamed ingredients.
 
 ## What's only tested
-- Reading the recipe and the options, and turning a batch and its compromises into text. A script reads the rules above back from the printed text of random recipes.
+- Reading the recipe and the options.
+- Lining up the cells and joining the parts of the output, the words and numbers in each note and in a refusal, and that fractions are in their lowest terms. A script reads the rules back from the printed batches and refusals of random recipes.
 - That no printed name holds a number, except in the three forms above. Every name is checked on every run, but the check itself is only tested.
-- That a request is only refused if no nearby batch works, and that each amount takes the least effort. Both are compared with brute force on small cases.
-- Which of the workable batches is chosen, by examples.
+- That a request is only refused if no nearby batch works, that a refusal names just the ingredients that can't be measured, and that each amount takes the least effort. All three are compared with brute force on small cases, which also shows that good answers pass the checks.
+- Which of the workable batches is chosen. That's compared with a plain model on small cases, and each way to break a tie has an example.
