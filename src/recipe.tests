@@ -14,6 +14,11 @@ test "a whole recipe is read" {
   expect recipe.ingredients.map(ingredient => ingredient.name) == ["egg", "salt"]
 }
 
+test "a comment or a title that ends in a lone CR doesn't hide the next ingredient" {
+  recipe = read("serves 2\n{each("# dry", "title Buns")}\r1 cup flour\n1 cup milk\n")
+  expect recipe.ingredients.map(ingredient => ingredient.name) == ["flour", "milk"]
+}
+
 expect fields("1 1/2 cups plain flour") == "plain flour|measured|72|5%"
 expect fields("1\u{a0}cup whole milk, ±10%") == "whole milk|measured|48|10%"
 expect fields("1 cup 2% milk") == "2% milk|measured|48|5%"
