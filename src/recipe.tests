@@ -64,6 +64,32 @@ test "a jumbled line is either read or refused by its number" (words: List<Word>
   _ = read("serves 1\n1 whole egg\n{line}") catch e { expect e is :bad_line(3, _) }
 }
 
+// Everything that Unicode says must end a line.
+table LineEnd  | text: Str {
+  lf           | "\n"
+  cr_lf        | "\r\n"
+  cr           | "\r"
+  vertical_tab | "\u{b}"
+  form_feed    | "\u{c}"
+  next_line    | "\u{85}"
+  line         | "\u{2028}"
+  paragraph    | "\u{2029}"
+}
+
+test "every line is read, and counted, however it ends" (
+  first: LineEnd,
+  lines: List<(Bool, LineEnd)>,
+) {
+  var text = "serves 2\ntitle Buns{first.text}1 whole egg\n", expected: List<Text> = ["egg"]
+  for at, (is_comment, end) in lines {
+    text.add(if is_comment { "# a note{end.text}" } else { "1 cup x{at}{end.text}" })
+    if not is_comment { expected.push("x{at}") }
+  }
+
+  expect read(text).ingredients.map(ingredient => copy ingredient.name) == expected
+  expect read(text + "pinch of salt") fails :bad_line(lines.size + 4, :no_unit)
+}
+
 // The pieces of a name that has numbers in it. `excuses` says that a piece lets its number stay.
 table Before | text: Str | excuses: Bool {
   space      | ""        | false
