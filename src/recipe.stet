@@ -40,7 +40,7 @@ pub fn RecipeError.message(self) -> Text {
 // An ingredient that doesn't say how far it may stray gets `default_stray`.
 pub fn parse(text: Str, default_stray: Tolerance) -> Recipe {
   var title: Text? = none, serves: Positive? = none, ingredients = List<Ingredient>()
-  for index, line in text.trim_prefix("\u{feff}").lines() {
+  for index, line in split_lines(text.trim_prefix("\u{feff}")) {
     words = split_words(line)
     keyword = words.first() else continue
     if keyword.starts_with("#") { continue }
@@ -64,6 +64,16 @@ pub fn parse(text: Str, default_stray: Tolerance) -> Recipe {
 
   if ingredients.is_empty() { fail RecipeError.no_ingredients }
   Recipe { title, serves: serves else fail RecipeError.no_serves, ingredients }
+}
+
+// Whatever shows as a new line has to be one, or a comment could hide the ingredient below it.
+fn split_lines(text: Str) -> List<Text> {
+  var plain = copy text
+  for ending in ["\r\n", "\r", "\u{b}", "\u{c}", "\u{85}", "\u{2028}", "\u{2029}"] {
+    plain = plain.replace(ending, "\n")
+  }
+
+  plain.lines().map(line => copy line)
 }
 
 // Recipes that are pasted from the web often have no-break spaces.
