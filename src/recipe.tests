@@ -47,6 +47,14 @@ expect read("title A\ntitle B") fails :bad_line(2, :repeated)
 expect read("1 cup milk") fails :no_serves
 expect read(each("", "serves 4")) fails :no_ingredients
 
+test "a typeset space separates words as a plain one does" {
+  space = each("\u{2009}", "\u{202f}", "\u{2002}", "\u{3000}", "\u{a0}", "\t")
+  expect fields("2 whole cups{space}oil") fails :bad_line(2, :amount_in_name)
+  expect fields("1 cup flour 2%{space}") fails :bad_line(2, :unmarked_percent)
+  expect fields("1 cup {space}") fails :bad_line(2, :no_name)
+  expect fields("1{space}½{space}cups plain{space}flour") == "plain flour|measured|72|5%"
+}
+
 table Word | text: Str {
   one      | "1"
   half     | "1/2"
