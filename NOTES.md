@@ -28,6 +28,6 @@
 - Even where rule 8 allows it, a name is refused if it starts with a unit or holds a volume, as in `2 whole cups oil` or `V8 1/2 cup`. So is one that ends in a percentage, unless a tolerance follows it.
 - In a name, the digits and letters of any script count, as do superscripts, fractions such as ⅕, and typeset or no-break hyphens. A dash isn't a hyphen.
 - In a name, a comma separates two numbers, and only a fraction below 1 joins the whole number before it. So `3,5% milk` and `2 80/20-blend patties` are refused.
-- A line ends at LF, CR LF, a lone CR or any other of Unicode's line breaks.
+- A line ends at LF, CR LF, a lone CR or any other of Unicode's line breaks. Any of its spaces separates words in a recipe.
 - A comment takes a whole line. A `#` later in a line is part of the name or the title.
 - Two lines with the same name are two ingredients.

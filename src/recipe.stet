@@ -76,10 +76,8 @@ fn split_lines(text: Str) -> List<Text> {
   plain.lines().map(line => copy line)
 }
 
-// Recipes that are pasted from the web often have no-break spaces.
-fn split_words(text: Str) -> List<Text> {
-  text.replace("\u{a0}", " ").words().map(word => copy word)
-}
+// Recipes that are pasted from the web often have no-break or thin spaces.
+fn split_words(text: Str) -> List<Text> { unicode.words(text).map(word => copy word) }
 
 fn parse_positive(words: [Text]) -> Positive? { numerals.parse_positive(words.join(" ")) }
 
