@@ -97,6 +97,16 @@ test "the yield isn't flattered by letting every ingredient stray the same way" 
   expect yield_of("serves 9\n1 whole egg +-5%\n1 cup milk +-5%", 7) == "9"
 }
 
+test "an exact share of the recipe is given its real yield, though that isn't a round size" {
+  text = "serves 4\n1 cup oats +-5%\n1 cup milk +-5%\n1 tbsp honey +-5%"
+  expect numerals.mixed(find_plan(ask(text, 2, "1 cup, 1/3 cup, 1 tsp", 35)).servings) == "1 1/3"
+  expect yield_of("serves 24\n1 tsp salt +-5%\n3 tbsp oil +-5%\n1 tbsp sugar +-10%", 8) == "6"
+}
+
+test "a real yield that isn't nearby is given as the nearest that is" {
+  expect yield_of("serves 24\n1 whole egg +-5%\n1 cup milk +-5%", 17) == "22 19/20"
+}
+
 test "an exact batch beats a slightly nearer one in which everything strays" {
   expect yield_of(pancakes, 7) == "9" and yield_of(pancakes, 15) == "18"
 }
