@@ -35,6 +35,25 @@ pub type Plan {
   claim every line in @lines { is_within(line.amount, line.ideal, line.ingredient.stray) }
   claim is_within(@servings, @request.wanted, @request.nearby)
 
+  // **The actual yield.** If everything is short, the batch really makes less than it says, and if
+  // everything is over, it makes more. That's only so where no truer yield would be nearby.
+  claim if every line in @lines { is_less(line.amount, line.ideal) } {
+    is_at_edge(@servings, @request) and not is_less(@request.wanted, @servings)
+  }
+
+  claim if every line in @lines { is_less(line.ideal, line.amount) } {
+    is_at_edge(@servings, @request) and not is_less(@servings, @request.wanted)
+  }
+
+spec fn is_less(a: Fraction, b: Fraction) -> Bool { a.top() * b.bottom() < b.top() * a.bottom() }
+
+// Says that the servings are just as far from those wanted as they may be.
+spec fn is_at_edge(servings: Fraction, request: Request) -> Bool {
+  wanted = request.wanted.top() * servings.bottom()
+  gap = (servings.top() * request.wanted.bottom() - wanted).abs()
+  gap * request.nearby.bottom() == wanted * request.nearby.top()
+}
+
 // Says that the line's amount is a whole number of an ingredient that won't divide, or else the
 // exact sum of scoops of these measures.
 pub spec fn is_measurable(line: Line, owned: [Measure]) -> Bool {
