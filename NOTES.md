@@ -11,7 +11,7 @@
 2. I'm only told to use measures that I own.
 3. The scoops add up to exactly the printed amount.
 4. No ingredient strays further than I allowed, and none is left out.
-5. The printed yield is the one that the amounts were worked out for, and it's near what I wanted.
+5. The printed yield is the one that the amounts were worked out for, and it's near what I wanted. The ingredients are never all short of it, or all over, unless no truer yield would be nearby.
 6. I'm told of every compromise.
 7. I'm only told that no batch works if no nearby one does.
 8. No printed name holds a number, unless it's directly followed by `%` or by a hyphen and a letter, or is directly after a letter.

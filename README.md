@@ -42,7 +42,7 @@ An ingredient's name isn't scaled, so a line such as `1 cup (2 sticks) butter` i
 `1.5` and `1 1/2` each count as one number. Take any other number out, give it a line of its own, or write a size with a hyphen. An amount in words, such as "plus one yolk", isn't noticed, and is printed unscaled.
 
 ## How it chooses
-The search is in Python, on its `fractions` module. It tries the servings wanted, the nearest batch that works on each side of them, and the nearest few that are whole servings or half recipes, or that use whole ingredients exactly. It prints the one with the fewest scoops, after a penalty for each compromise. Straying by 5% has to save about one in six of that ingredient's scoops, and missing the servings by 10% about a quarter of them all.
+The search is in Python, on its `fractions` module. It tries the servings wanted, the nearest batch that works on each side of them, and the nearest few that are whole servings or half recipes, or that use whole ingredients exactly. If every ingredient of a batch strays the same way, it tries the size that those scoops really make in its place, or the closest that's nearby. It prints the one with the fewest scoops, after a penalty for each compromise. Straying by 5% has to save about one in six of that ingredient's scoops, and missing the servings by 10% about a quarter of them all.
 
 An ordinary recipe takes a fraction of a second. Two thousand ingredients take half a minute, as can a catering batch whose measures are all long decimals.
 
@@ -52,6 +52,7 @@ Nothing is proved about the Python. Its answer is checked on every run, and it's
 - Only your measures are used, and the scoops add up to exactly the ingredient's amount.
 - Every ingredient is there, and is within its allowed range for the batch that's made.
 - The yield is within `--nearby` of the servings wanted.
+- If every ingredient is short, the yield is the lowest that `--nearby` allows, and if every one is over, it's the highest.
 
 The proofs go on to the text, as a cook would read it (src/reading.stet):
 - Every ingredient has a row. Its amount is written exactly, and in digits alone if it won't divide.

@@ -95,6 +95,7 @@ pub type Flaw =
   | wrong_kind
   | measure_not_owned
   | out_of_range
+  | not_the_actual_yield
   | wrongly_stuck
   | nothing_stuck
 
@@ -112,7 +113,26 @@ pub fn Plan.checked(request: Request, proposal: Proposal) -> Plan {
     lines.push(checked_line(request, proposal.servings, ingredient, proposal.portions[at]))
   }
 
+  if has_truer_yield(request, proposal.servings, lines) { fail Flaw.not_the_actual_yield }
   Plan { request, servings: proposal.servings, lines }
+}
+
+fn has_truer_yield(request: Request, servings: Positive, lines: [Line]) -> Bool {
+  wanted = request.wanted
+  is_furthest = is_at_limit(request, servings)
+  can_fall = not is_furthest or wanted.is_below(servings)
+  can_rise = not is_furthest or servings.is_below(wanted)
+  (can_fall and lines.all(line => line.amount.is_below(line.ideal)))
+    or (can_rise and lines.all(line => line.ideal.is_below(line.amount)))
+}
+
+fn is_at_limit(request: Request, servings: Positive) -> Bool {
+  claim result == is_at_edge(servings, request)
+
+  // The gap and the servings wanted are put over the same denominator, which then cancels.
+  gap = servings.distance(request.wanted).numerator
+  wanted = request.wanted.numerator.mul(servings.denominator)
+  Fraction { numerator: gap, denominator: wanted }.equals(request.nearby)
 }
 
 pub fn checked_line(

@@ -23,8 +23,21 @@ test "a sound proposal becomes a plan, with its amounts worked out" {
 }
 
 test "both ends of a range are allowed" {
-  plan = propose(5, [items(each(2, 3)), scoops(each(19, 21), "1 tbsp")])
+  portions: List<Portion> = [items(each(2, 3)), scoops(each(19, 21), "1 tbsp")]
+  request = Request { ..pancakes(), nearby: Fraction(0) }
+  plan = Plan.checked(request, Proposal { servings: Fraction(5), portions })
   expect plan.lines[0].ideal.equals(Fraction(5, 2)) and plan.lines[1].ideal.equals(Fraction(60))
+}
+
+test "a batch in which everything strays one way only passes if no truer yield is nearby" {
+  expect propose(5, [items(2), scoops(19, "1 tbsp")]) fails :not_the_actual_yield
+  expect propose(5, [items(3), scoops(21, "1 tbsp")]) fails :not_the_actual_yield
+
+  // These are the amounts for 4, so they're all short of 4.08, which is 20% from 5.1 and from 3.4.
+  proposal = Proposal { servings: Fraction(408, 100), portions: [items(2), scoops(2, "1/2 cup")] }
+  expect Plan.checked(Request { ..pancakes(), wanted: Fraction(51, 10) }, proposal).lines.size == 2
+  smaller = Request { ..pancakes(), wanted: Fraction(34, 10) }
+  expect Plan.checked(smaller, proposal) fails :not_the_actual_yield
 }
 
 expect propose(6, [items(3)]) fails :wrong_size

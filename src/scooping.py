@@ -18,6 +18,7 @@ class Way(NamedTuple):
 
     effort: Fraction
     stretch: Fraction
+    amount: Fraction
     counts: tuple[int, ...]  # How many times each measure is filled.
 
 
@@ -88,7 +89,8 @@ class Scooper:
                 if low <= amount <= high:
                     counts = with_more(base.counts, self.sizes.index(self.largest), top_up)
                     strayed = stretch(amount, target)
-                    way = Way(sum(counts) * strayed**AMOUNT_POWER, strayed, counts)
+                    effort = sum(counts) * strayed**AMOUNT_POWER
+                    way = Way(effort, strayed, amount * self.tick, counts)
                     best = min(best, way) if best else way
         return best
 

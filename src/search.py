@@ -21,6 +21,10 @@ def exact(number):
     return Fraction(number.numerator, number.denominator)
 
 
+def clamp(number, low, high):
+    return max(low, min(number, high))
+
+
 class Need(NamedTuple):
     """An ingredient, and the means to measure it."""
 
@@ -92,13 +96,21 @@ def nearest_workable(needs, fit, servings, is_nearby):
     return servings
 
 
-def try_batch(needs, servings, wanted):
+def try_batch(needs, servings, wanted, nearby):
     ways = []
     for need in needs:
         way = need.handiest(servings)
         if way is None:
             return None
         ways.append(way)
+
+    # If everything strays the same way, these scoops really make a batch of another size. Their
+    # effort is less at that size, so this never comes back to a size that it has left.
+    yields = [way.amount / need.per_serving for need, way in zip(needs, ways)]
+    actual = clamp(servings, min(yields), max(yields))
+    truest = clamp(actual, wanted * (1 - nearby), wanted * (1 + nearby))
+    if truest != servings:
+        return try_batch(needs, truest, wanted, nearby)
 
     effort = sum(way.effort + (COMPROMISE_COST if way.stretch > 1 else 0) for way in ways)
     effort *= stretch(servings, wanted) ** YIELD_POWER
@@ -135,7 +147,7 @@ def best_batch(request, volumes):
         nearest_workable(needs, Need.lower_to_fit, wanted, is_nearby),
         *round_sizes(exact(request.recipe.serves), needs, wanted),
     }
-    batches = [try_batch(needs, servings, wanted) for servings in sizes if is_nearby(servings)]
+    batches = [try_batch(needs, size, wanted, nearby) for size in sizes if is_nearby(size)]
     best = min(filter(None, batches), default=None)
     if best is None:
         return refusal(needs, wanted, request.measures)

@@ -275,7 +275,7 @@ fn Case.candidates(self, nearby: Percent) -> List<Scale> {
   }
 
   var workable = edges.filter(scale => @is_allowed(scale, nearby))
-  workable.sort_with((a, b) => a.0 * b.1 < b.0 * a.1)
+  workable.sort_with((a, b) => is_smaller(a, b))
   var scales = List<Scale>()
   if workable.first_where(s => s.0 * @serves >= @wanted * s.1) is some(up) { scales.push(up) }
   if workable.last_where(s => s.0 * @serves <= @wanted * s.1) is some(down) { scales.push(down) }
@@ -296,25 +296,47 @@ fn Case.is_allowed(self, scale: Scale, nearby: Percent) -> Bool {
     and works(@written, @spoons, top, bottom)
 }
 
-// Returns the least effort for this ingredient, and half a scoop more if that way isn't exact.
-fn Case.charge(self, each: Written, scale: Scale) -> Fraction {
+type Way { amount: Int, effort: Fraction, stretch: Fraction }
+
+fn Way.rank(self) -> [Fraction; 3] { [@effort, @stretch, Fraction(u64(@amount))] }
+
+fn Case.handiest(self, each: Written, scale: Scale) -> Way {
   ideal = each.amount * scale.0
-  var ways = List<(Fraction, Bool)>()
+  var ways = List<Way>()
   for amount, fewest in fewest_scoops(
     if each.is_whole { [1] } else { @spoons },
     2 * ideal / scale.1,
   ) {
     gap = (amount * scale.1 - ideal).abs()
     if fewest is some(scoops) and 100 * gap <= each.stray * ideal {
-      cost =
-        weighed(Fraction(u64(scoops)), Fraction(u64(amount * scale.1)), Fraction(u64(ideal)), 4)
-      ways.push((cost, gap == 0))
+      stretch = weighed(Fraction(1), Fraction(u64(amount * scale.1)), Fraction(u64(ideal)), 1)
+      cost = weighed(Fraction(u64(scoops)), stretch, Fraction(1), 4)
+      ways.push(Way { amount, effort: cost, stretch })
     }
   }
 
-  ways.sort_with((a, b) => if a.0.equals(b.0) { a.1 and not b.1 } else { a.0.is_below(b.0) })
-  (least, is_exact) = ways[0]
-  if is_exact { least } else { least.plus(Fraction(1, 2)) }
+  ways.sort_with((a, b) => is_better(a.rank(), b.rank()))
+  ways[0]
+}
+
+// Returns the least effort for this ingredient, and half a scoop more if that way isn't exact.
+fn Case.charge(self, each: Written, scale: Scale) -> Fraction {
+  way = @handiest(each, scale)
+  if way.stretch.equals(Fraction(1)) { way.effort } else { way.effort.plus(Fraction(1, 2)) }
+}
+
+fn is_smaller(a: Scale, b: Scale) -> Bool { a.0 * b.1 < b.0 * a.1 }
+
+// While everything strays the same way, moves the scale until something is exact or it's at the
+// edge of nearby.
+fn Case.settled(self, scale: Scale, nearby: Percent) -> Scale {
+  var stops: List<Scale> = @written.map(each => (@handiest(each, scale).amount, each.amount))
+  is_short = stops.all(made => is_smaller(made, scale))
+  if not is_short and not stops.all(made => is_smaller(scale, made)) { return scale }
+
+  stops.push((@wanted * (if is_short { 100 - nearby } else { 100 + nearby }), @serves * 100))
+  stops.sort_with((a, b) => if is_short { is_smaller(b, a) } else { is_smaller(a, b) })
+  if @servings(stops[0]).equals(@servings(scale)) { scale } else { @settled(stops[0], nearby) }
 }
 
 // Multiplies the cost by the larger of `a` and `b` over the smaller, to this power.
@@ -345,7 +367,7 @@ fn is_better(a: [Fraction; 3], b: [Fraction; 3]) -> Bool {
 }
 
 fn expect_models_choice(case: Case, nearby: Percent) {
-  var ranks = case.candidates(nearby).map(scale => case.rank(scale))
+  var ranks = case.candidates(nearby).map(scale => case.rank(case.settled(scale, nearby)))
   ranks.sort_with((a, b) => is_better(a, b))
   request = case.request(nearby)
   if ranks.first() is some([_, _, servings]) {

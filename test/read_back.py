@@ -41,6 +41,7 @@ def check_output(output, ingredients, serves, wanted, owned):
     check_note(notes.get("The yield"), made, wanted)
     assert made == wanted or f"than the {wanted} serving" in notes["The yield"]
 
+    shares = []
     for (name, count, unit, stray), row in zip(ingredients, table.splitlines(), strict=True):
         cells = re.split(r"  +", row)
         assert cells[0] == name
@@ -54,6 +55,10 @@ def check_output(output, ingredients, serves, wanted, owned):
         assert abs(amount - ideal) <= ideal * Fraction(stray, 100)
         check_note(notes.get(name), amount, ideal)
         assert amount == ideal or notes[name].endswith(f"({stray}% allowed).")
+        shares.append(amount / ideal)
+
+    assert max(shares) >= 1 or made == wanted * Fraction(65, 100)
+    assert min(shares) <= 1 or made == wanted * Fraction(135, 100)
 
 
 def can_make(ideal, stray, sizes):
