@@ -32,3 +32,9 @@ grep -qF "= 1$zeros × 1 cup" out
 } > long
 "$PROGRAM" long -s 17 -m "$measures" > out
 test "$(grep -c '^item' out)" = 300
+
+# A catering batch, with metric cups and spoons.
+metric="1.05669 cup, 0.528344 cup, 0.33814 cup, 0.253605 cup, 1.01442 tbsp, 1.01442 tsp, 0.50721 tsp, 0.202884 tsp"
+printf 'serves 9\n1 whole egg\n1 1/2 cups flour\n1/2 tsp salt\n' > pancakes
+timeout 30 "$PROGRAM" pancakes -s 200 -m "$metric" > out
+grep -q '^egg  *22$' out
