@@ -44,7 +44,10 @@ An ingredient's name isn't scaled, so a line such as `1 cup (2 sticks) butter` i
 ## How it chooses
 The search is in Python, on its `fractions` module. It tries the servings wanted, the nearest batch that works on each side of them, and the nearest few that are whole servings or half recipes, or that use whole ingredients exactly. If every ingredient of a batch strays the same way, it tries the size that those scoops really make in its place, or the closest that's nearby. It prints the one with the fewest scoops, after a penalty for each compromise. Straying by 5% has to save about one in six of that ingredient's scoops, and missing the servings by 10% about a quarter of them all.
 
-An ordinary recipe takes a fraction of a second. Two thousand ingredients take half a minute, as can a catering batch whose measures are all long decimals.
+An ordinary recipe takes a fraction of a second, even for a catering batch. The search has no time limit, and these can take from half a minute to far longer:
+- thousands of ingredients;
+- a tolerance at or near 0% in a large batch, if the measures or the amounts are long decimals;
+- a measure that's minute beside the others, as in `1 cup, 0.00001 tsp`.
 
 ## What's proved
 Nothing is proved about the Python. Its answer is checked on every run, and it's proved that any batch that passes keeps these rules, and that no other is printed:

@@ -1,5 +1,7 @@
 """Finds short combinations of scoops for an amount."""
+import copy
 import heapq
+import itertools
 import math
 from fractions import Fraction
 from typing import NamedTuple
@@ -34,7 +36,8 @@ class Scooper:
     """Measures amounts up to `ceiling` with measures of the given sizes.
 
     Inside, amounts are counted in ticks, the largest amount that divides every measure. Only the
-    bases are listed, so a vat takes no longer to work out than a bowl.
+    bases are listed, and only as far as they're asked for, since measures with long decimals have
+    millions of them.
     """
 
     def __init__(self, sizes, ceiling):
@@ -44,11 +47,16 @@ class Scooper:
         )
         self.sizes = [int(size / self.tick) for size in sizes]
         self.largest = max(self.sizes)
-        self.bases = self._useful_bases(math.floor(ceiling / self.tick))
+        (self._bases,) = itertools.tee(self._useful_bases(math.floor(ceiling / self.tick)), 1)
+
+    @property
+    def bases(self):
+        # Each copy of a tee starts from the first base, and shares those that were already found.
+        return copy.copy(self._bases)
 
     def _useful_bases(self, ceiling):
-        """Lists bases from the least waste up, without any that an earlier one can stand in for."""
-        bases, least_total = [], {}
+        """Yields bases from the least waste up, except any that an earlier one can stand in for."""
+        least_total = {}
         queue = [Base(0, 0, (0,) * len(self.sizes))]
 
         def is_useful(total):
@@ -59,7 +67,7 @@ class Scooper:
             if not is_useful(base.total):
                 continue
             least_total[base.total % self.largest] = base.total
-            bases.append(base)
+            yield base
             for at, size in enumerate(self.sizes):
                 if is_useful(base.total + size):
                     heapq.heappush(queue, Base(
@@ -67,12 +75,11 @@ class Scooper:
                         total=base.total + size,
                         counts=with_more(base.counts, at, 1),
                     ))
-        return bases
 
     def handiest(self, ideal, stray):
         """Returns the Way of least effort that's within `stray` of `ideal`, or None."""
         target = ideal / self.tick
-        low, high = math.ceil(target * (1 - stray)), math.floor(target * (1 + stray))
+        low, high = whole_range(target, stray)
         if low > high:
             return None
 
@@ -94,12 +101,17 @@ class Scooper:
                     best = min(best, way) if best else way
         return best
 
+    def can_measure(self, ideal, stray):
+        low, high = whole_range(ideal / self.tick, stray)
+        return low <= high and any(self._topped_up(base, low) <= high for base in self.bases)
+
     def round_up(self, amount):
         """Returns the least that can be measured that's at least `amount`."""
         least = math.ceil(amount / self.tick)
-        return self.tick * min(
-            max(base.total, least + (base.total - least) % self.largest) for base in self.bases
-        )
+        return self.tick * min(self._topped_up(base, least) for base in self.bases)
+
+    def _topped_up(self, base, least):
+        return max(base.total, least + (base.total - least) % self.largest)
 
     def round_down(self, amount):
         """Returns the most that can be measured that's at most `amount`, which may be nothing."""
@@ -107,6 +119,10 @@ class Scooper:
         return self.tick * max(
             most - (most - base.total) % self.largest for base in self.bases if base.total <= most
         )
+
+
+def whole_range(target, stray):
+    return math.ceil(target * (1 - stray)), math.floor(target * (1 + stray))
 
 
 def with_more(counts, at, more):

@@ -40,13 +40,17 @@ class Need(NamedTuple):
 
     def raise_to_fit(self, servings):
         """Returns the fewest servings, from these up, for which this can be measured."""
+        if self.scooper.can_measure(self.per_serving * servings, self.stray):
+            return servings
         amount = self.scooper.round_up(self.per_serving * servings * (1 - self.stray))
-        return max(servings, amount / (self.per_serving * (1 + self.stray)))
+        return amount / (self.per_serving * (1 + self.stray))
 
     def lower_to_fit(self, servings):
         """Returns the most servings, from these down, for which this can be measured, or 0."""
+        if self.scooper.can_measure(self.per_serving * servings, self.stray):
+            return servings
         amount = self.scooper.round_down(self.per_serving * servings * (1 + self.stray))
-        return min(servings, amount / (self.per_serving * (1 - self.stray)))
+        return amount / (self.per_serving * (1 - self.stray))
 
 
 class Batch(NamedTuple):
@@ -59,17 +63,16 @@ class Batch(NamedTuple):
 
 
 def list_needs(recipe, volumes, most_servings):
-    serves = exact(recipe.serves)
-
-    # No ingredient may stray by 100%, so none can need more than this.
-    ceiling = 2 * max(exact(each.amount) for each in recipe.ingredients) * most_servings / serves
     sizes = {stet.Kind.whole: [Fraction(1)], stet.Kind.measured: [exact(each) for each in volumes]}
-    kinds = {each.kind for each in recipe.ingredients}
-    scoopers = {kind: Scooper(sizes[kind], ceiling) for kind in kinds if sizes[kind]}
-    return [
-        Need(each, exact(each.amount) / serves, exact(each.stray), scoopers.get(each.kind))
-        for each in recipe.ingredients
-    ]
+    needs = []
+    for each in recipe.ingredients:
+        per_serving, stray = exact(each.amount) / exact(recipe.serves), exact(each.stray)
+
+        # Each has its own ceiling, so that rounding the salt doesn't list every way to scoop flour.
+        ceiling = per_serving * most_servings * (1 + stray)
+        scooper = Scooper(sizes[each.kind], ceiling) if sizes[each.kind] else None
+        needs.append(Need(each, per_serving, stray, scooper))
+    return needs
 
 
 def round_sizes(serves, needs, wanted):
