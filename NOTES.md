@@ -2,9 +2,13 @@
 
 ## Open questions
 - **What is "most convenient"?** SPEC.md doesn't say. Counting scoops alone would always shrink the batch, so scoops are weighed against the distance from what was asked for.
+  - Only the sizes that README.md lists are tried. In a few everyday recipes in a hundred, another size would score better, such as 15 1/4 servings for 12. Trying more would save scoops, but give odder yields.
+  - The half scoop that a compromise costs counts when batches are compared, but not when an ingredient's scoops are chosen. So 4 3/4 tsp can become 5 tsp to save one scoop of four. Counting it there would give fewer notes, and more scoops.
+- **Should a batch be refused if the yield that it really makes isn't nearby?** Asked for 17 from a one-egg recipe for 24, it prints the recipe as written, as 22 19/20 servings with everything about 4.6% over, since each ingredient is in range. It could refuse, or say 24 and go beyond `--nearby`.
+- **Is `whole` ever part of a name?** `2 whole wheat tortillas` is printed as "wheat tortillas", unless the cook writes `whole` twice. Printing "4 whole" as the amount would keep the word.
 - **What is an ingredient's allowed range measured from?** It's taken from the batch that's really made, and not from the servings wanted, so that the recipe's proportions hold.
 - **How near is "nearby"?** The cook can say. Otherwise it's 35% either way, which is enough to round seven ninths of an egg up to one.
-- **Should an amount that's written like a size or a brand be refused?** `eggs x2` and `(120-g) flour` fit the forms that a name may hold, so they're printed unscaled. So is `V8 1/2 can`, since `8 1/2` is one number.
+- **Should an amount that's written like a size or a brand be refused?** `eggs x2`, `oil plus2 tbsp`, `(120-g) flour` and the half cup in `1 cup + 1/2-cup sugar` fit the forms that a name may hold, so they're printed unscaled. So is `V8 1/2 can`, since `8 1/2` is one number. Refusing them would take exceptions to rule 8, which the owner wanted simple.
 
 ## Rules that always hold
 1. I'm never asked for part of an egg, or of anything else that won't divide.
@@ -24,8 +28,9 @@
 - The yield may be a fraction of a serving. It's printed exactly, while a note's percentage is rounded to one place, and says so.
 - Scoops are level, and are only added. Nothing is half filled or taken back out.
 - Of two equally convenient batches, the one nearer to the servings wanted wins, and then the smaller. Nearness is counted in servings, so 2 and 4 are equally near to 3.
+- Of two amounts of an ingredient that take equal effort, the one nearer by ratio wins, and then the smaller.
 - A line with any other unit, or with none, is refused, so that `200 g butter` isn't taken for 200 whole things.
-- Even where rule 8 allows it, a name is refused if it starts with a unit or holds a volume, as in `2 whole cups oil` or `V8 1/2 cup`. So is one that ends in a percentage, unless a tolerance follows it.
+- Even where rule 8 allows it, a name is refused if its first word is a unit, or if a word that would do as an amount is followed by one, as in `2 whole cups oil` or `V8 1/2 cup`. So is one that ends in a percentage, unless a tolerance follows it.
 - In a name, the digits and letters of any script count, as do superscripts, fractions such as ⅕, and typeset or no-break hyphens. A dash isn't a hyphen.
 - In a name, a comma separates two numbers, and only a fraction below 1 joins the whole number before it. So `3,5% milk` and `2 80/20-blend patties` are refused.
 - A line ends at LF, CR LF, a lone CR or any other of Unicode's line breaks. Any of its spaces separates words in a recipe.
