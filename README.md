@@ -62,9 +62,11 @@ The proofs go on to the text, as a cook would read it (src/reading.stet):
 - The scoops in a row name your measures, and add up to exactly the amount in that row.
 - The "Makes" line gives the very yield that the amounts were worked out for.
 - The yield, and each ingredient, is on the list of compromises just when it isn't exact. "No compromises" is said just when everything is exact.
+- The "Makes" line, a table that's laid out from all the rows, and the section on compromises are each printed whole.
 
 A refusal is checked on every run too. It's proved that in any that passes, for the servings wanted:
 - At least one ingredient is blamed, and every one that isn't can be measured.
+- None is blamed that the search found a way to measure.
 - If a blamed ingredient won't divide, no whole number of it is in range.
 - If it's scooped, no number of scoops of any one measure is in range. That no mix of measures would do is only tested.
 
@@ -72,7 +74,7 @@ These proofs start from the recipe and the options as they were read. They end a
 
 ## What's only tested
 - Reading the recipe and the options.
-- Lining up the cells and joining the parts of the output, the words and numbers in each note and in a refusal, and that fractions are in their lowest terms. A script reads the rules back from the printed batches and refusals of random recipes.
+- Lining up the cells, that each listed compromise and blamed ingredient gets its line, the words and numbers in each note and in a refusal, and that fractions are in their lowest terms. A script reads the rules back from the printed batches and refusals of random recipes.
 - That no printed name holds a number, except in the three forms above. Every name is checked on every run, but the check itself is only tested.
 - That a request is only refused if no nearby batch works, that a refusal names just the ingredients that can't be measured, and that each amount takes the least effort. All three are compared with brute force on small cases, which also shows that good answers pass the checks.
 - Which of the workable batches is chosen. That's compared with a plain model on small cases, and each way to break a tie has an example.

@@ -79,14 +79,6 @@ fn find_plan(request: Request) -> Plan {
 }
 
 fn run(options: Options) {
-  // All that's printed is the description of a checked plan for the request that was read.
-  claim never uses Stdout except [io.write_stdout]
-  claim before io.write_stdout(printed) {
-    any report.describe_plan(plan) returned described {
-      printed == described and any read_request(_) returned request { plan.request == request }
-    }
-  }
-
   text = report.describe_plan(find_plan(read_request(options)))
   io.write_stdout(text) catch e {
     fail Failure { cause: :lost_output, message: "the output is incomplete: {e}" }
@@ -94,6 +86,14 @@ fn run(options: Options) {
 }
 
 fn main() -> u8 {
+  // Apart from --help, all that's printed describes a checked plan for the request that was read.
+  claim never uses Stdout except [io.write_stdout, cli.read, cli.report]
+  claim before io.write_stdout(printed) {
+    any report.describe_plan(plan) returned described {
+      printed == described and any read_request(_) returned request { plan.request == request }
+    }
+  }
+
   options = cli.read<Options>("spoon") catch e { return cli.report(e) }
   run(options) catch failure {
     io.print_error("spoon: {failure.message}")

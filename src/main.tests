@@ -134,6 +134,20 @@ test "titles, comments, sums and tolerances may hold numbers" {
     """
 }
 
+test "every row and every compromise of a long recipe is printed" {
+  names = List.filled_by(400, at => "x{at}")
+  expect double(
+    "serves 2\n1 whole egg +-0%\n" + names.map(name => "49 tsp {name}\n").join(""),
+    "1 cup",
+  ) == 0
+  for name in names {
+    expect Stdout.out.contains("\n{name.pad_end(4)}  2 cups  = 2 × 1 cup\n")
+    expect Stdout.out.contains(
+      "\n- {name}: about 2% less than this batch calls for (5% allowed).\n"
+    )
+  }
+}
+
 test "it exits with 4, and prints no recipe, if the search goes wrong" {
   proposal = Proposal { servings: Fraction(7), portions: [:items(Nat.from_u64(1)), :scoops([])] }
   Search.best_batch.answer_next(each(:ok(:found(proposal)), :ok(:stuck([])), :malformed))

@@ -87,6 +87,13 @@ pub fn Refusal.stuck(self) -> List<Ingredient> {
     @request.recipe.ingredients.has(ingredient) and has_no_plain_way(ingredient, @request)
   }
 
+  // None is blamed that the search showed how to measure, even if that took a mix of measures.
+  claim every blamed in result {
+    any at, ingredient in @request.recipe.ingredients {
+      ingredient == blamed and @lines[at] is none
+    }
+  }
+
   var stuck = List<Ingredient>()
   for at, ingredient in @request.recipe.ingredients {
     if @lines[at] is none { stuck.push(ingredient) }

@@ -12,6 +12,21 @@ import ./tolerance
 import ./units
 
 pub fn describe_plan(plan: Plan) -> Text {
+  // The yield, the table of all the rows and the compromises are each printed whole.
+  claim any describe_yield(yield_of) returned made {
+    any rows(rows_of) returned cells {
+      any unicode.format_table(laid_out, _) returned table_text {
+        any describe_compromises(notes_of) returned notes {
+          yield_of == plan
+            and rows_of == plan
+            and notes_of == plan
+            and laid_out == cells
+            and result.ends_with(made + "\n\n" + table_text + "\n" + notes)
+        }
+      }
+    }
+  }
+
   title = plan.request.recipe.title.map(text => "{printf.replace_control_chars(text)}\n") else ""
   layout = unicode.format_table(rows(plan), [])
   "{title}{describe_yield(plan)}\n\n{layout}\n{describe_compromises(plan)}"
