@@ -148,6 +148,146 @@ test "every row and every compromise of a long recipe is printed" {
   }
 }
 
+// Scales a recipe for a cook who owns only a cup, and returns the exit code.
+fn by_the_cup(text: Str, wanted: Str, nearby: Str = "0%", stray: Str = "20%") -> u8 {
+  Fs.files["recipe"] = copy text.bytes
+  Env.arguments = ["recipe", "-s", wanted, "-m", "1 cup", "--nearby", nearby, "--stray", stray]
+  main()
+}
+
+test "twice a recipe for 4 is said to feed 8, though 9 were wanted" {
+  expect by_the_cup("serves 4\n1 cup rice\n1 cup beans\n", "9", stray: "15%") == 0
+  expect Stdout.out == """
+    Makes 9 servings (2 1/4 × the recipe)
+
+    rice   2 cups  = 2 × 1 cup
+    beans  2 cups  = 2 × 1 cup
+
+    Compromises:
+    - rice: about 11.1% less than this batch calls for (15% allowed).
+    - beans: about 11.1% less than this batch calls for (15% allowed).
+    - Every ingredient is short, so this really makes at most 8 servings.
+
+    """
+}
+
+test "a recipe for 24 that's printed as written is said to feed 24" {
+  text = "serves 24\n1 whole egg\n2 cups flour\n1 cup sugar\n1/2 tsp salt\n"
+  measures = "1 cup, 1/2 cup, 1/3 cup, 1/4 cup, 1 tbsp, 1 tsp, 1/2 tsp, 1/4 tsp"
+  Fs.files["recipe"] = copy text.bytes
+  Env.arguments = ["recipe", "--serves", "17", "--measures", measures]
+  expect main() == 0
+  expect Stdout.out == """
+    Makes 22 19/20 servings (153/160 × the recipe)
+
+    egg    1
+    flour  2 cups   = 2 × 1 cup
+    sugar  1 cup    = 1 × 1 cup
+    salt   1/2 tsp  = 1 × 1/2 tsp
+
+    Compromises:
+    - The yield is 35% more than the 17 servings wanted.
+    - egg: about 4.6% more than this batch calls for (5% allowed).
+    - flour: about 4.6% more than this batch calls for (5% allowed).
+    - sugar: about 4.6% more than this batch calls for (5% allowed).
+    - salt: about 4.6% more than this batch calls for (5% allowed).
+    - Every ingredient is over, so this really makes at least 24 servings.
+
+    """
+}
+
+test "a whole ingredient counts toward the real yield like any other" {
+  expect by_the_cup("serves 4\n1 cup rice\n1 whole egg\n", "9", nearby: "5%", stray: "15%") == 0
+  expect Stdout.out == """
+    Makes 8 11/20 servings (2 11/80 × the recipe)
+
+    rice  2 cups  = 2 × 1 cup
+    egg   2
+
+    Compromises:
+    - The yield is 5% less than the 9 servings wanted.
+    - rice: about 6.4% less than this batch calls for (15% allowed).
+    - egg: about 6.4% less than this batch calls for (15% allowed).
+    - Every ingredient is short, so this really makes at most 8 servings.
+
+    """
+}
+
+test "a short batch makes at most the largest of its ingredients' own yields" {
+  expect by_the_cup("serves 10\n2 1/2 cups rice\n3 1/3 cups stock\n", "10") == 0
+  expect Stdout.out == """
+    Makes 10 servings (1 × the recipe)
+
+    rice   2 cups  = 2 × 1 cup
+    stock  3 cups  = 3 × 1 cup
+
+    Compromises:
+    - rice: 20% less than this batch calls for (20% allowed).
+    - stock: 10% less than this batch calls for (20% allowed).
+    - Every ingredient is short, so this really makes at most 9 servings.
+
+    """
+}
+
+test "a batch that's over makes at least the smallest of its ingredients' own yields" {
+  expect by_the_cup("serves 10\n5/6 cup rice\n1 7/8 cups stock\n", "10") == 0
+  expect Stdout.out == """
+    Makes 10 servings (1 × the recipe)
+
+    rice   1 cup   = 1 × 1 cup
+    stock  2 cups  = 2 × 1 cup
+
+    Compromises:
+    - rice: 20% more than this batch calls for (20% allowed).
+    - stock: about 6.7% more than this batch calls for (20% allowed).
+    - Every ingredient is over, so this really makes at least 10 2/3 servings.
+
+    """
+}
+
+test "a recipe with one ingredient is given its real yield in the same words" {
+  expect by_the_cup("serves 1\n1 whole egg\n", "1.25") == 0
+  expect Stdout.out == """
+    Makes 1 1/4 servings (1 1/4 × the recipe)
+
+    egg  1
+
+    Compromises:
+    - egg: 20% less than this batch calls for (20% allowed).
+    - Every ingredient is short, so this really makes at most 1 serving.
+
+    """
+}
+
+test "no other yield is given if some ingredients are short and others over" {
+  expect by_the_cup("serves 10\n5/6 cup rice\n2 1/8 cups stock\n", "10") == 0
+  expect Stdout.out == """
+    Makes 10 servings (1 × the recipe)
+
+    rice   1 cup   = 1 × 1 cup
+    stock  2 cups  = 2 × 1 cup
+
+    Compromises:
+    - rice: 20% more than this batch calls for (20% allowed).
+    - stock: about 5.9% less than this batch calls for (20% allowed).
+
+    """
+}
+
+test "no other yield is given if an ingredient is exact" {
+  expect by_the_cup("serves 10\n1 cup rice\n2 1/8 cups stock\n", "10") == 0
+  expect Stdout.out == """
+    Makes 10 servings (1 × the recipe)
+
+    rice   1 cup   = 1 × 1 cup
+    stock  2 cups  = 2 × 1 cup
+
+    Compromises:
+    - stock: about 5.9% less than this batch calls for (20% allowed).
+
+    """
+}
+
 test "it exits with 4, and prints no recipe, if the search goes wrong" {
   proposal = Proposal { servings: Fraction(7), portions: [:items(Nat.from_u64(1)), :scoops([])] }
   Search.best_batch.answer_next(each(:ok(:found(proposal)), :ok(:stuck([])), :malformed))
