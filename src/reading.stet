@@ -82,3 +82,9 @@ pub spec fn says_scoops(text: [u8], scoops: [Scoop]) -> Bool {
   terms = text.text_parts(", ")
   terms.size == scoops.size and every at, scoop in scoops { says_scoop(terms[at], scoop) }
 }
+
+// Says that the text's last line is this note.
+pub spec fn ends_with_note(text: [u8], note: [u8]) -> Bool {
+  opaque
+  text.ends_with("\n- " + note + "\n")
+}

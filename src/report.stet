@@ -5,7 +5,9 @@ import ./fraction { Fraction, Positive }
 import ./kitchen { Measure, Scoop, add_up_to }
 import ./numerals
 import ./plan { Line, Plan, is_measurable }
-import ./reading { says_number, says_scoop, says_scoops, says_servings, says_volume, whole_in }
+import ./reading {
+  ends_with_note, says_number, says_scoop, says_scoops, says_servings, says_volume, whole_in,
+}
 import ./recipe { Kind }
 import ./refusal { Refusal }
 import ./tolerance
@@ -130,8 +132,65 @@ fn describe_compromises(plan: Plan) -> Text {
     == (not differ(plan.servings, plan.request.wanted)
       and every line in plan.lines { not differ(line.amount, line.ideal) })
 
+  // If every ingredient is short, or every one is over, the last line says what's really made.
+  claim if is_all_short(plan) {
+    any figure: Text, servings: Fraction {
+      ends_with_note(
+        result,
+        "Every ingredient is short, so this really makes at most " + figure + ".",
+      )
+        and says_servings(figure, servings)
+        and makes_at_most(plan, servings)
+    }
+  }
+
+  claim if is_all_over(plan) {
+    any figure: Text, servings: Fraction {
+      ends_with_note(
+        result,
+        "Every ingredient is over, so this really makes at least " + figure + ".",
+      )
+        and says_servings(figure, servings)
+        and makes_at_least(plan, servings)
+    }
+  }
+
+  // Otherwise it doesn't end with a number of servings.
+  claim if result.ends_with(" serving.\n") or result.ends_with(" servings.\n") {
+    is_all_short(plan) or is_all_over(plan)
+  }
+
   notes = compromises(plan).map(compromise => "- {note(plan, compromise)}\n")
   if notes.is_empty() { "No compromises.\n" } else { "Compromises:\n{notes.join("")}" }
+}
+
+// It's below 0 if the line's amount is short of what the recipe calls for at these servings, above
+// 0 if it's over, and 0 if it's exact.
+spec fn surplus(plan: Plan, line: Line, servings: Fraction) -> Int {
+  written = line.ingredient.amount
+  serves = plan.request.recipe.serves
+  line.amount.top() * serves.top() * written.bottom() * servings.bottom()
+    - line.amount.bottom() * serves.bottom() * written.top() * servings.top()
+}
+
+spec fn is_all_short(plan: Plan) -> Bool {
+  plan.lines.size > 0 and every line in plan.lines { surplus(plan, line, plan.servings) < 0 }
+}
+
+spec fn is_all_over(plan: Plan) -> Bool {
+  plan.lines.size > 0 and every line in plan.lines { surplus(plan, line, plan.servings) > 0 }
+}
+
+// Says that some ingredient is exact for these servings, and that none would make more.
+spec fn makes_at_most(plan: Plan, servings: Fraction) -> Bool {
+  (any line in plan.lines { surplus(plan, line, servings) == 0 })
+    and every line in plan.lines { surplus(plan, line, servings) <= 0 }
+}
+
+// Says that some ingredient is exact for these servings, and that none would make less.
+spec fn makes_at_least(plan: Plan, servings: Fraction) -> Bool {
+  (any line in plan.lines { surplus(plan, line, servings) == 0 })
+    and every line in plan.lines { surplus(plan, line, servings) >= 0 }
 }
 
 type Compromise = servings | amount(line_at: Size)
