@@ -4,7 +4,6 @@
 - **What is "most convenient"?** SPEC.md doesn't say. Counting scoops alone would always shrink the batch, so scoops are weighed against the distance from what was asked for.
   - Only the sizes that README.md lists are tried. In a few everyday recipes in a hundred, another size would score better, such as 15 1/4 servings for 12. Trying more would save scoops, but give odder yields.
   - The half scoop that a compromise costs counts when batches are compared, but not when an ingredient's scoops are chosen. So 4 3/4 tsp can become 5 tsp to save one scoop of four. Counting it there would give fewer notes, and more scoops.
-- **Should a batch be refused if the yield that it really makes isn't nearby?** Asked for 17 from a one-egg recipe for 24, it prints the recipe as written, as 22 19/20 servings with everything about 4.6% over, since each ingredient is in range. It could refuse, or say 24 and go beyond `--nearby`.
 - **Is `whole` ever part of a name?** `2 whole wheat tortillas` is printed as "wheat tortillas", unless the cook writes `whole` twice. Printing "4 whole" as the amount would keep the word.
 - **What is an ingredient's allowed range measured from?** It's taken from the batch that's really made, and not from the servings wanted, so that the recipe's proportions hold.
 - **How near is "nearby"?** The cook can say. Otherwise it's 35% either way, which is enough to round seven ninths of an egg up to one.
@@ -15,11 +14,13 @@
 2. I'm only told to use measures that I own.
 3. The scoops add up to exactly the printed amount.
 4. No ingredient strays further than I allowed, and none is left out.
-5. The printed yield is the one that the amounts were worked out for, and it's near what I wanted. The ingredients are never all short of it, or all over, unless no truer yield would be nearby.
+5. The yield on the "Makes" line is the one that the amounts were worked out for, and it's near what I wanted. The ingredients are never all short of it, or all over, unless no truer yield would be nearby.
 6. I'm told of every compromise.
 7. I'm only told that no batch works if no nearby one does.
 8. No printed name holds a number, unless it's directly followed by `%` or by a hyphen and a letter, or is directly after a letter.
 9. A refusal names every ingredient that can't be measured for the servings wanted, and no other.
+10. Whenever every ingredient is short, or every one is over, I'm told what the batch really makes, and I never get that line otherwise.
+11. The figure in that line is true: some ingredient is exact for it, and none would make more than an "at most", or less than an "at least".
 
 ## Other rules
 - An amount or a yield at the very edge of its range is allowed.

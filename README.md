@@ -21,6 +21,13 @@ Build it with `stet build`, which needs Python 3.11 or later and a C compiler. T
 
 With no file, it reads standard input. `--nearby 10%` sets how far the yield may be from the servings wanted (35% by default). `--stray 2%` sets how far an ingredient may stray if its line doesn't say (5% by default).
 
+The "Makes" line stays within `--nearby`, even if the scoops really make a batch that's beyond it. So if every ingredient is short, or every one is over, the compromises end with a line such as one of these:
+
+    - Every ingredient is short, so this really makes at most 8 servings.
+    - Every ingredient is over, so this really makes at least 10 2/3 servings.
+
+An ingredient's own yield is the number of servings for which its printed amount would be exact. "At most" gives the largest of those, and "at least" the smallest.
+
 It exits with 1 if no nearby batch works, and names the ingredients in the way. 2 means bad input, 3 lost output, and 4 that the search failed. If the search runs out of memory, it stops with 101.
 
 ## Writing a recipe
@@ -54,14 +61,16 @@ Nothing is proved about the Python. Its answer is checked on every run, and it's
 - Ingredients that won't divide come in whole numbers.
 - Only your measures are used, and the scoops add up to exactly the ingredient's amount.
 - Every ingredient is there, and is within its allowed range for the batch that's made.
-- The yield is within `--nearby` of the servings wanted.
-- If every ingredient is short, the yield is the lowest that `--nearby` allows, and if every one is over, it's the highest.
+- The yield for the "Makes" line is within `--nearby` of the servings wanted.
+- If every ingredient is short, that yield is the lowest that `--nearby` allows, and if every one is over, it's the highest.
 
 The proofs go on to the text, as a cook would read it (src/reading.stet):
 - Every ingredient has a row. Its amount is written exactly, and in digits alone if it won't divide.
 - The scoops in a row name your measures, and add up to exactly the amount in that row.
 - The "Makes" line gives the very yield that the amounts were worked out for.
 - The yield, and each ingredient, is on the list of compromises just when it isn't exact. "No compromises" is said just when everything is exact.
+- The compromises end with what the batch really makes just when every ingredient is short, or every one is over, and it's never listed anywhere else.
+- That line's figure is true: some ingredient is exact for it, and none would make more than an "at most", or less than an "at least".
 - The "Makes" line, a table that's laid out from all the rows, and the section on compromises are each printed whole.
 
 A refusal is checked on every run too. It's proved that in any that passes, for the servings wanted:
@@ -70,11 +79,11 @@ A refusal is checked on every run too. It's proved that in any that passes, for 
 - If a blamed ingredient won't divide, no whole number of it is in range.
 - If it's scooped, no number of scoops of any one measure is in range. That no mix of measures would do is only tested.
 
-These proofs start from the recipe and the options as they were read. They end at each row's cells, the "Makes" line, and the lists of compromises and of blamed ingredients.
+These proofs start from the recipe and the options as they were read. They end at each row's cells, the "Makes" line, the "really makes" line, and the lists of compromises and of blamed ingredients.
 
 ## What's only tested
 - Reading the recipe and the options.
-- Lining up the cells, that each listed compromise and blamed ingredient gets its line, the words and numbers in each note and in a refusal, and that fractions are in their lowest terms. A script reads the rules back from the printed batches and refusals of random recipes.
+- Lining up the cells, that each listed compromise and blamed ingredient gets its line, the words and numbers in the other notes and in a refusal, the choice of "serving" or "servings", and that fractions are in their lowest terms. A script reads the rules back from the printed batches and refusals of random recipes.
 - That no printed name holds a number, except in the three forms above. Every name is checked on every run, but the check itself is only tested.
 - That a request is only refused if no nearby batch works, that a refusal names just the ingredients that can't be measured, and that each amount takes the least effort. All three are compared with brute force on small cases, which also shows that good answers pass the checks.
 - Which of the workable batches is chosen. That's compared with a plain model on small cases, and each way to break a tie has an example.

@@ -97,6 +97,28 @@ pub fn Fraction.in_lowest_terms(self) -> Fraction {
   }
 }
 
+// Returns the smallest and the largest.
+pub fn extremes(numbers: [Fraction]) -> (Fraction, Fraction)? {
+  claim (result is none) == numbers.is_empty()
+  claim if result is some((least, most)) {
+    numbers.has(least)
+      and numbers.has(most)
+      and every number in numbers { is_at_most(least, number) and is_at_most(number, most) }
+  }
+
+  var least = try numbers.first(), most = least
+  for number in numbers {
+    if number.is_below(least) { least = number }
+    if most.is_below(number) { most = number }
+  }
+
+  (least, most)
+}
+
+pub spec fn is_at_most(a: Fraction, b: Fraction) -> Bool {
+  a.top() * b.bottom() <= b.top() * a.bottom()
+}
+
 // `Nat.gcd` isn't proved, and a wrong divisor here would change a printed amount.
 fn greatest_common_divisor(a: Nat, b: Nat) -> Nat {
   claim result.value() == euclid(a.value(), b.value())

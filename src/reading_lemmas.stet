@@ -69,3 +69,18 @@ pub proof fn scoop_reads_back(scoop: Scoop, label: [u8]) {
 
   decimal_back(scoop.times.value())
 }
+
+pub proof fn last_line_reads_back(heading: [u8], lines: [Text]) {
+  require heading.ends_with("\n"), lines.size > 0, every line in lines { line.ends_with("\n") }
+  decreases lines.size
+  claim (heading + lines.join("")).ends_with("\n" + lines[lines.size - 1])
+
+  if lines.size > 1 { last_line_reads_back(heading, lines[..lines.size - 1]) }
+}
+
+pub proof fn other_note_gives_no_servings(text: [u8], note: [u8]) {
+  require ends_with_note(text, note), note.ends_with(" wanted.") or note.ends_with(" allowed).")
+  claim not text.ends_with(" serving.\n") and not text.ends_with(" servings.\n")
+
+  prove text[text.size - 3] == note[note.size - 2]
+}

@@ -160,8 +160,21 @@ fn describe_compromises(plan: Plan) -> Text {
     is_all_short(plan) or is_all_over(plan)
   }
 
-  notes = compromises(plan).map(compromise => "- {note(plan, compromise)}\n")
-  if notes.is_empty() { "No compromises.\n" } else { "Compromises:\n{notes.join("")}" }
+  listed = compromises(plan)
+  if listed.is_empty() { return "No compromises.\n" }
+
+  notes = listed.map(compromise => "- {note(plan, compromise)}\n")
+  text = "Compromises:\n{notes.join("")}"
+
+  // The text's last line is the last compromise's note.
+  spec last = listed[listed.size - 1]
+  proof reading.last_line_reads_back("Compromises:\n", notes)
+  prove ends_with_note(text, note(plan, last))
+  proof if last is :servings | :amount(_) {
+    reading.other_note_gives_no_servings(text, note(plan, last))
+  }
+
+  text
 }
 
 // It's below 0 if the line's amount is short of what the recipe calls for at these servings, above
@@ -193,7 +206,11 @@ spec fn makes_at_least(plan: Plan, servings: Fraction) -> Bool {
     and every line in plan.lines { surplus(plan, line, servings) >= 0 }
 }
 
-type Compromise = servings | amount(line_at: Size)
+type Compromise =
+  | servings
+  | amount(line_at: Size)
+  | all_short(at_most: Fraction)
+  | all_over(at_least: Fraction)
 
 fn compromises(plan: Plan) -> List<Compromise> {
   // Everything that differs from what was asked for is listed, and nothing else is.
@@ -201,6 +218,22 @@ fn compromises(plan: Plan) -> List<Compromise> {
   claim every at, line in plan.lines { result.has(:amount(at)) == differ(line.amount, line.ideal) }
   claim every each in result {
     if each is :amount(at) { at < plan.lines.size }
+  }
+
+  claim result.is_empty()
+    == (not differ(plan.servings, plan.request.wanted)
+      and every line in plan.lines { not differ(line.amount, line.ideal) })
+
+  // The real yield comes last, and only once.
+  claim if is_all_short(plan) { result.last() is some(:all_short(_)) }
+  claim if is_all_over(plan) { result.last() is some(:all_over(_)) }
+  claim every at, each in result {
+    match each {
+      :all_short(most) => at == result.size - 1 and is_all_short(plan) and makes_at_most(plan, most)
+      :all_over(least) =>
+        at == result.size - 1 and is_all_over(plan) and makes_at_least(plan, least)
+      else => true
+    }
   }
 
   var found = List<Compromise>()
@@ -219,12 +252,46 @@ fn compromises(plan: Plan) -> List<Compromise> {
     if not line.amount.equals(line.ideal) { found.push(:amount(at)) }
   }
 
+  if real_yield(plan) is some(bound) { found.push(bound) }
   found
+}
+
+// Returns none unless every ingredient strays the same way.
+fn real_yield(plan: Plan) -> Compromise? {
+  claim match result {
+    some(:all_short(most)) => is_all_short(plan) and makes_at_most(plan, most)
+    some(:all_over(least)) => is_all_over(plan) and makes_at_least(plan, least)
+    some(_) => false
+    none => not is_all_short(plan) and not is_all_over(plan)
+  }
+
+  (least, most) = try fraction.extremes(plan.lines.map(line => own_yield(plan, line)))
+  if most.is_below(plan.servings) { return :all_short(most) }
+  if plan.servings.is_below(least) { return :all_over(least) }
+  none
+}
+
+// Returns the servings for which the line's amount would be exact.
+fn own_yield(plan: Plan, line: Line) -> Fraction {
+  claim every servings: Fraction {
+    surplus(plan, line, servings)
+      == result.top() * servings.bottom() - servings.top() * result.bottom()
+  }
+
+  line.amount.times(plan.request.recipe.serves).over(line.ingredient.amount)
 }
 
 spec fn differ(a: Fraction, b: Fraction) -> Bool { a.top() * b.bottom() != b.top() * a.bottom() }
 
 fn note(plan: Plan, compromise: Compromise) -> Text {
+  claim match compromise {
+    :all_short(most) => result
+      == "Every ingredient is short, so this really makes at most " + describe_servings(most) + "."
+    :all_over(least) => result
+      == "Every ingredient is over, so this really makes at least " + describe_servings(least) + "."
+    else => result.ends_with(" wanted.") or result.ends_with(" allowed).")
+  }
+
   match compromise {
     :servings => {
       wanted = plan.request.wanted
@@ -236,6 +303,10 @@ fn note(plan: Plan, compromise: Compromise) -> Text {
       allowed = tolerance.percent(line.ingredient.stray)
       "{name}: {difference(line.amount, line.ideal)} than this batch calls for ({allowed} allowed)."
     }
+    :all_short(most) =>
+      "Every ingredient is short, so this really makes at most {describe_servings(most)}."
+    :all_over(least) =>
+      "Every ingredient is over, so this really makes at least {describe_servings(least)}."
   }
 }
 
