@@ -1,13 +1,7 @@
 # Notes
 
 ## Open questions
-- **What is "most convenient"?** SPEC.md doesn't say. Counting scoops alone would always shrink the batch, so scoops are weighed against the distance from what was asked for.
-  - Only the sizes that README.md lists are tried. In a few everyday recipes in a hundred, another size would score better, such as 15 1/4 servings for 12. Trying more would save scoops, but give odder yields.
-  - The half scoop that a compromise costs counts when batches are compared, but not when an ingredient's scoops are chosen. So 4 3/4 tsp can become 5 tsp to save one scoop of four. Counting it there would give fewer notes, and more scoops.
-- **Is `whole` ever part of a name?** `2 whole wheat tortillas` is printed as "wheat tortillas", unless the cook writes `whole` twice. Printing "4 whole" as the amount would keep the word.
-- **What is an ingredient's allowed range measured from?** It's taken from the batch that's really made, and not from the servings wanted, so that the recipe's proportions hold.
-- **How near is "nearby"?** The cook can say. Otherwise it's 35% either way, which is enough to round seven ninths of an egg up to one.
-- **Should an amount that's written like a size or a brand be refused?** `eggs x2`, `oil plus2 tbsp`, `(120-g) flour` and the half cup in `1 cup + 1/2-cup sugar` fit the forms that a name may hold, so they're printed unscaled. So is `V8 1/2 can`, since `8 1/2` is one number. Refusing them would take exceptions to rule 8, which the owner wanted simple.
+None.
 
 ## Rules that always hold
 1. I'm never asked for part of an egg, or of anything else that won't divide.
@@ -37,3 +31,14 @@
 - A line ends at LF, CR LF, a lone CR or any other of Unicode's line breaks. Any of its spaces separates words in a recipe.
 - A comment takes a whole line. A `#` later in a line is part of the name or the title.
 - Two lines with the same name are two ingredients.
+
+### Settled by the owner
+- A batch isn't refused because the yield that it really makes isn't nearby, since it can still be cooked. Rule 10 tells the cook.
+- "Most convenient" weighs scoops against the distance from what was asked for.
+  - Only the sizes that README.md lists are tried, even where another would score better.
+  - A compromise costs half a scoop when batches are compared, and nothing when an ingredient's scoops are chosen.
+- An ingredient's range is measured from the batch that's made, as its "Makes" line gives it, and not from the servings wanted.
+- "Nearby" is 35% either way, unless the cook says otherwise.
+- There's no time limit. README.md's list of slow inputs is enough.
+- The first `whole` after a count is the unit, and not part of the name.
+- An amount that's written like a size or a brand, as in `eggs x2` or `1 cup + 1/2-cup sugar`, is printed unscaled.

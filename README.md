@@ -41,12 +41,16 @@ It exits with 1 if no nearby batch works, and names the ingredients in the way. 
 
 An amount is in `cups`, `tbsp` or `tsp` (1 cup is 16 tbsp, or 48 tsp), or is `whole` if the ingredient won't divide. Numbers are exact, so a third is 1/3 and not 0.33.
 
+The first `whole` after a count is the unit, and not part of the name, so `2 whole wheat tortillas` is printed as "wheat tortillas". To keep the word, write `2 whole whole-wheat tortillas`.
+
 An ingredient's name isn't scaled, so a line such as `1 cup (2 sticks) butter` is refused. A name may only hold a number, in digits or as a fraction such as ½, if that number is:
 - directly followed by `%`, as in `2% milk`;
 - directly followed by a hyphen and a letter, as in `14-oz can` or `1 1/2-inch cubes`; or
 - directly after a letter, as in `V8 juice`.
 
-`1.5` and `1 1/2` each count as one number. Take any other number out, give it a line of its own, or write a size with a hyphen. An amount in words, such as "plus one yolk", isn't noticed, and is printed unscaled.
+`1.5` and `1 1/2` each count as one number. Take any other number out, give it a line of its own, or write a size with a hyphen.
+
+An amount that's written like a size or a brand is taken as part of the name, and is printed unscaled. That goes for the 2 in `eggs x2`, and the half cup in `1 cup + 1/2-cup sugar` (write `1 cup + 1/2 cup sugar`). An amount in words, such as "plus one yolk", is printed unscaled too.
 
 ## How it chooses
 The search is in Python, on its `fractions` module. It tries the servings wanted, the nearest batch that works on each side of them, and the nearest few that are whole servings or half recipes, or that use whole ingredients exactly. If every ingredient of a batch strays the same way, it tries the size that those scoops really make in its place, or the closest that's nearby. It prints the one with the fewest scoops, after a penalty for each compromise. Straying by 5% has to save about one in six of that ingredient's scoops, and missing the servings by 10% about a quarter of them all.

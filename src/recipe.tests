@@ -47,6 +47,17 @@ expect read("title A\ntitle B") fails :bad_line(2, :repeated)
 expect read("1 cup milk") fails :no_serves
 expect read(each("", "serves 4")) fails :no_ingredients
 
+test "the first whole after a count is the unit, and the next is part of the name" {
+  expect fields("2 whole wheat tortillas") == "wheat tortillas|whole|2|5%"
+  expect fields("2 whole whole-wheat tortillas") == "whole-wheat tortillas|whole|2|5%"
+}
+
+test "an amount that's written like a size or a brand stays in the name" {
+  expect fields("1 whole eggs x2") == "eggs x2|whole|1|5%"
+  expect fields("1 cup + 1/2-cup sugar") == "+ 1/2-cup sugar|measured|48|5%"
+  expect fields("1 cup + 1/2 cup sugar") == "sugar|measured|72|5%"
+}
+
 test "a typeset space separates words as a plain one does" {
   space = each("\u{2009}", "\u{202f}", "\u{2002}", "\u{3000}", "\u{a0}", "\t")
   expect fields("2 whole cups{space}oil") fails :bad_line(2, :amount_in_name)
