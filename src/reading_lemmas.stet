@@ -9,6 +9,7 @@ pub proof fn digits_read_back(whole: Int, top: Int, bottom: Int) {
   claim number_in(decimal(whole) + " " + decimal(top) + "/" + decimal(bottom))
     == some(Ratio { top: whole * bottom + top, bottom })
 
+  // Each of the three numbers reads back, and the text is cut just where they were joined.
   decimal_back(whole)
   decimal_back(top)
   decimal_back(bottom)
@@ -82,5 +83,6 @@ pub proof fn other_note_gives_no_servings(text: [u8], note: [u8]) {
   require ends_with_note(text, note), note.ends_with(" wanted.") or note.ends_with(" allowed).")
   claim not text.ends_with(" serving.\n") and not text.ends_with(" servings.\n")
 
+  // The character before the period tells them apart.
   prove text[text.size - 3] == note[note.size - 2]
 }
