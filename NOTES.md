@@ -7,7 +7,7 @@ None.
 1. I'm never asked for part of an egg, or of anything else that won't divide.
 2. I'm only told to use measures that I own.
 3. The scoops add up to exactly the printed amount.
-4. No ingredient strays further than I allowed, and none is left out.
+4. Weighed or scooped, no ingredient strays further than I allowed, and none is left out.
 5. The yield on the "Makes" line is the one that the amounts were worked out for, and it's near what I wanted. The ingredients are never all short of it, or all over, unless no truer yield would be nearby.
 6. I'm told of every compromise.
 7. I'm only told that no batch works if no nearby one does.
@@ -15,6 +15,8 @@ None.
 9. A refusal names every ingredient that can't be measured for the servings wanted, and no other.
 10. Whenever every ingredient is short, or every one is over, I'm told what the batch really makes, and I never get that line otherwise.
 11. The figure in that line is true: some ingredient is exact for it, and none would make more than an "at most", or less than an "at least".
+12. I'm only told to weigh if I own a scale, and only an amount that it can show exactly.
+13. A weight becomes a volume, or a volume a weight, only by the two amounts on that ingredient's own line.
 
 ## Other rules
 - An amount or a yield at the very edge of its range is allowed.
@@ -24,8 +26,14 @@ None.
 - Scoops are level, and are only added. Nothing is half filled or taken back out.
 - Of two equally convenient batches, the one nearer to the servings wanted wins, and then the smaller. Nearness is counted in servings, so 2 and 4 are equally near to 3.
 - Of two amounts of an ingredient that take equal effort, the one nearer by ratio wins, and then the smaller.
-- A line with any other unit, or with none, is refused, so that `200 g butter` isn't taken for 200 whole things.
-- Even where rule 8 allows it, a name is refused if its first word is a unit, or if a word that would do as an amount is followed by one, as in `2 whole cups oil` or `V8 1/2 cup`. So is one that ends in a percentage, unless a tolerance follows it.
+- An ingredient that can be weighed or scooped takes the way of less effort, and is weighed if they're equal. Weighing counts as one scoop.
+- A line with an unknown unit, or with none, is refused, so that `2 sticks butter` isn't taken for 2 whole things.
+- A weight, `ml` or `l` may touch its number, in a recipe or an option. A cup or a spoon may not, so `2tbsp` is refused.
+- A second amount may be a sum, and needs no space around its parentheses. It follows the whole of the first, so `1 cup (120 g) + 2 tbsp flour` is refused.
+- A second amount of the same kind may differ from the first by exactly 15%.
+- A refusal gives an amount in the unit that its line begins with, if that's a weight, `ml` or `l`, even if the line is a sum or has a second amount.
+- A refusal only mentions `--scale` if there's no scale, and it blames an ingredient that has only a weight.
+- Even where rule 8 allows it, a name is refused if its first word is a cup or a spoon, or if a word that would do as an amount is followed by one, as in `2 whole cups oil` or `V8 1/2 cup`. So is one that ends in a percentage, unless a tolerance follows it. The other units are ordinary words there, as in `2 whole L eggs`.
 - In a name, the digits and letters of any script count, as do superscripts, fractions such as ⅕, and typeset or no-break hyphens. A dash isn't a hyphen.
 - In a name, a comma separates two numbers, and only a fraction below 1 joins the whole number before it. So `3,5% milk` and `2 80/20-blend patties` are refused.
 - A line ends at LF, CR LF, a lone CR or any other of Unicode's line breaks. Any of its spaces separates words in a recipe.
