@@ -33,17 +33,17 @@ fn parse_measure(text: Str) -> Measure? {
 // One measure, filled level a number of times.
 pub data Scoop { measure: Measure, times: Nat }
 
-// Says that the scoops come to exactly this volume: cut a teaspoon into as many parts as the
+// Says that the scoops come to exactly this volume: cut a millilitre into as many parts as the
 // volume's denominator, and each scoop is a whole number of parts, which add up to its numerator.
 pub spec fn add_up_to(scoops: [Scoop], volume: Fraction) -> Bool {
   (every scoop in scoops { volume.bottom() % scoop.measure.count.bottom() == 0 })
     and volume.top() == scoops.sum(scoop => parts_in(scoop, volume.bottom()))
 }
 
-spec fn parts_in(scoop: Scoop, parts_per_teaspoon: Int) -> Int {
+spec fn parts_in(scoop: Scoop, parts_per_ml: Int) -> Int {
   count = scoop.measure.count
-  teaspoons_top = scoop.times.value() * count.top() * scoop.measure.unit.teaspoons
-  teaspoons_top * (parts_per_teaspoon / count.bottom())
+  volume_top = scoop.times.value() * count.top() * scoop.measure.unit.size
+  volume_top * (parts_per_ml / count.bottom())
 }
 
 pub fn total_volume(scoops: [Scoop]) -> Fraction {

@@ -10,6 +10,6 @@ expect labels(each("cup", "1", "0 cup", "1 cup 1 tsp")) fails NotAMeasure { .. }
 test "scoops of different units add up exactly" {
   measures = parse_measures("1/3 cup, 1/2 tbsp, 1/8 tsp")
   scoops = measures.map(measure => Scoop { measure, times: Nat.from_u64(2) })
-  expect total_volume(scoops).equals(Fraction(141, 4))
+  expect total_volume(scoops).equals(Fraction(705, 4))
   expect total_volume([]).is_zero()
 }

@@ -19,14 +19,14 @@ fn propose(servings: u64, take portions: List<Portion>) -> Plan {
 
 test "a sound proposal becomes a plan, with its amounts worked out" {
   plan = propose(6, [items(3), scoops(3, "1/2 cup")])
-  expect plan.lines[0].amount.equals(Fraction(3)) and plan.lines[1].amount.equals(Fraction(72))
+  expect plan.lines[0].amount.equals(Fraction(3)) and plan.lines[1].amount.equals(Fraction(360))
 }
 
 test "both ends of a range are allowed" {
   portions: List<Portion> = [items(each(2, 3)), scoops(each(19, 21), "1 tbsp")]
   request = Request { ..pancakes(), nearby: Fraction(0) }
   plan = Plan.checked(request, Proposal { servings: Fraction(5), portions })
-  expect plan.lines[0].ideal.equals(Fraction(5, 2)) and plan.lines[1].ideal.equals(Fraction(60))
+  expect plan.lines[0].ideal.equals(Fraction(5, 2)) and plan.lines[1].ideal.equals(Fraction(300))
 }
 
 test "a batch in which everything strays one way only passes if no truer yield is nearby" {

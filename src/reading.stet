@@ -41,30 +41,30 @@ pub spec fn says_servings(text: [u8], servings: Fraction) -> Bool {
   number is some(digits) and says_number(digits, servings)
 }
 
-pub spec fn teaspoons_in(unit: [u8]) -> Int? {
-  if unit == "cup" or unit == "cups" { return 48 }
-  if unit == "tbsp" { return 3 }
-  if unit == "tsp" { 1 } else { none }
+pub spec fn millilitres_in(unit: [u8]) -> Int? {
+  if unit == "cup" or unit == "cups" { return 240 }
+  if unit == "tbsp" { return 15 }
+  if unit == "tsp" { 5 } else { none }
 }
 
-// Reads "1 1/2 cups", as a number and the teaspoons in its unit.
+// Reads "1 1/2 cups", as a number and the millilitres in its unit.
 pub spec fn measure_in(text: [u8]) -> (Ratio, Int)? {
   space = try text.find_last(' ')
-  (try number_in(text[..space]), try teaspoons_in(text[space + 1..]))
+  (try number_in(text[..space]), try millilitres_in(text[space + 1..]))
 }
 
-pub spec fn says_measure(text: [u8], count: Fraction, teaspoons: Int) -> Bool {
-  measure_in(text) is some((read, size)) and read.is_exactly(count) and size == teaspoons
+pub spec fn says_measure(text: [u8], count: Fraction, millilitres: Int) -> Bool {
+  measure_in(text) is some((read, size)) and read.is_exactly(count) and size == millilitres
 }
 
-// Reads each of the terms as a measure, and adds up their teaspoons.
+// Reads each of the terms as a measure, and adds up their millilitres.
 pub spec fn total_in(terms: [[u8]]) -> Ratio? {
   last = terms.last() else return Ratio { top: 0, bottom: 1 }
-  (count, teaspoons) = try measure_in(last)
-  (try total_in(terms[..terms.size - 1])).plus(Ratio { ..count, top: count.top * teaspoons })
+  (count, millilitres) = try measure_in(last)
+  (try total_in(terms[..terms.size - 1])).plus(Ratio { ..count, top: count.top * millilitres })
 }
 
-// Says that a text such as "1 cup + 1/2 tsp" comes to exactly this many teaspoons.
+// Says that a text such as "1 cup + 1/2 tsp" comes to exactly this many millilitres.
 pub spec fn says_volume(text: [u8], volume: Fraction) -> Bool {
   total_in(text.text_parts(" + ")) is some(read) and read.is_exactly(volume)
 }
@@ -74,7 +74,7 @@ pub spec fn says_scoop(text: [u8], scoop: Scoop) -> Bool {
   (times, some(rest)) = text.cut(' ') else return false
   label = rest.strip_prefix("× ") else return false
   whole_in(times) == some(scoop.times.value())
-    and says_measure(label, scoop.measure.count, scoop.measure.unit.teaspoons)
+    and says_measure(label, scoop.measure.count, scoop.measure.unit.size)
 }
 
 // Says that a text such as "2 × 1/2 cup, 1 × 1 tsp" lists these scoops, and nothing else.

@@ -18,10 +18,10 @@ pub proof fn digits_read_back(whole: Int, top: Int, bottom: Int) {
 }
 
 pub proof fn measure_reads_back(number: [u8], unit: [u8]) {
-  require number_in(number) is not none, teaspoons_in(unit) is not none
-  claim measure_in(number + " " + unit) is some((count, teaspoons))
+  require number_in(number) is not none, millilitres_in(unit) is not none
+  claim measure_in(number + " " + unit) is some((count, millilitres))
     and number_in(number) == some(count)
-    and teaspoons_in(unit) == some(teaspoons)
+    and millilitres_in(unit) == some(millilitres)
 }
 
 // Says that the text can be told from its neighbors, in a list that's joined by " + " or ", ".
@@ -47,7 +47,7 @@ pub proof fn terms_read_back(terms: [Text], separator: Str) {
   }
 }
 
-// Says that the terms come to exactly top / bottom teaspoons.
+// Says that the terms come to exactly top / bottom millilitres.
 pub spec fn come_to(terms: [[u8]], top: Int, bottom: Int) -> Bool {
   total_in(terms) is some(total) and total.bottom > 0 and total.top * bottom == top * total.bottom
 }
@@ -57,14 +57,14 @@ pub proof fn one_more_term(
   so_far: Int,
   term: [u8],
   count: Fraction,
-  teaspoons: Int,
+  millilitres: Int,
 ) {
-  require come_to(terms, so_far, 1), says_measure(term, count, teaspoons)
-  claim come_to(terms + [term], so_far * count.bottom() + count.top() * teaspoons, count.bottom())
+  require come_to(terms, so_far, 1), says_measure(term, count, millilitres)
+  claim come_to(terms + [term], so_far * count.bottom() + count.top() * millilitres, count.bottom())
 }
 
 pub proof fn scoop_reads_back(scoop: Scoop, label: [u8]) {
-  require says_measure(label, scoop.measure.count, scoop.measure.unit.teaspoons)
+  require says_measure(label, scoop.measure.count, scoop.measure.unit.size)
   claim says_scoop(decimal(scoop.times.value()) + " × " + label, scoop)
   claim is_term(decimal(scoop.times.value()) + " × " + label)
 

@@ -8,7 +8,7 @@ import ./units { Unit }
 
 pub type Kind = whole | measured
 
-// The amount counts items if the ingredient is whole, and teaspoons if it's measured.
+// The amount counts items if the ingredient is whole, and millilitres if it's measured.
 pub data Ingredient { name: Name, kind: Kind, amount: Positive, stray: Tolerance }
 
 pub data Recipe { title: Text?, serves: Positive, ingredients: List<Ingredient> }

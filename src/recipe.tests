@@ -19,11 +19,11 @@ test "a comment or a title that ends in a lone CR doesn't hide the next ingredie
   expect recipe.ingredients.map(ingredient => ingredient.name) == ["flour", "milk"]
 }
 
-expect fields("1 1/2 cups plain flour") == "plain flour|measured|72|5%"
-expect fields("1\u{a0}cup whole milk, ±10%") == "whole milk|measured|48|10%"
-expect fields("1 cup 2% milk") == "2% milk|measured|48|5%"
-expect fields("1 cup milk 2% +/- 0%") == "milk 2%|measured|48|0%"
-expect fields("1 cup + 2 tbsp plus ½ tsp sugar") == "sugar|measured|54 1/2|5%"
+expect fields("1 1/2 cups plain flour") == "plain flour|measured|360|5%"
+expect fields("1\u{a0}cup whole milk, ±10%") == "whole milk|measured|240|10%"
+expect fields("1 cup 2% milk") == "2% milk|measured|240|5%"
+expect fields("1 cup milk 2% +/- 0%") == "milk 2%|measured|240|0%"
+expect fields("1 cup + 2 tbsp plus ½ tsp sugar") == "sugar|measured|272 1/2|5%"
 expect fields("2 whole eggs +-12.5%") == "eggs|whole|2|12.5%"
 expect fields("1/2 whole onion") == "onion|whole|1/2|5%"
 expect fields("6 whole peanut butter cups") == "peanut butter cups|whole|6|5%"
@@ -54,8 +54,8 @@ test "the first whole after a count is the unit, and the next is part of the nam
 
 test "an amount that's written like a size or a brand stays in the name" {
   expect fields("1 whole eggs x2") == "eggs x2|whole|1|5%"
-  expect fields("1 cup + 1/2-cup sugar") == "+ 1/2-cup sugar|measured|48|5%"
-  expect fields("1 cup + 1/2 cup sugar") == "sugar|measured|72|5%"
+  expect fields("1 cup + 1/2-cup sugar") == "+ 1/2-cup sugar|measured|240|5%"
+  expect fields("1 cup + 1/2 cup sugar") == "sugar|measured|360|5%"
 }
 
 test "a typeset space separates words as a plain one does" {
@@ -63,7 +63,7 @@ test "a typeset space separates words as a plain one does" {
   expect fields("2 whole cups{space}oil") fails :bad_line(2, :amount_in_name)
   expect fields("1 cup flour 2%{space}") fails :bad_line(2, :unmarked_percent)
   expect fields("1 cup {space}") fails :bad_line(2, :no_name)
-  expect fields("1{space}½{space}cups plain{space}flour") == "plain flour|measured|72|5%"
+  expect fields("1{space}½{space}cups plain{space}flour") == "plain flour|measured|360|5%"
 }
 
 table Word | text: Str {
@@ -168,7 +168,7 @@ test "every way to write one number is judged, at either end of a name" {
     phrase = "{before.text}{number.text}{after.text}"
     for name in ["{phrase} stock", "V8 stock {phrase}"] {
       if before.excuses or after.excuses {
-        expect fields("1 cup {name} +-5%") == "{name}|measured|48|5%"
+        expect fields("1 cup {name} +-5%") == "{name}|measured|240|5%"
       } else {
         expect fields("1 cup {name} +-5%") fails :bad_line(2, :amount_in_name)
       }

@@ -28,8 +28,8 @@ spec fn has_no_plain_way(ingredient: Ingredient, request: Request) -> Bool {
   match ingredient.kind {
     :whole => no_whole_number_within(top, bottom, ingredient.stray)
     :measured => every measure in request.measures {
-      teaspoons_top = measure.count.top() * measure.unit.teaspoons
-      no_whole_number_within(top * measure.count.bottom(), bottom * teaspoons_top, ingredient.stray)
+      volume_top = measure.count.top() * measure.unit.size
+      no_whole_number_within(top * measure.count.bottom(), bottom * volume_top, ingredient.stray)
     }
   }
 }

@@ -8,7 +8,7 @@ import ./refusal { Refusal }
 pub type Answer = found(Proposal) | stuck(List<Portion?>)
 
 pub port Search {
-  // `volumes` has the teaspoons that each of the request's measures holds.
+  // `volumes` has the millilitres that each of the request's measures holds.
   best_batch(request: Request, volumes: [Fraction]) readonly within forever
     -> ok(Answer) | failed(glue.LibraryError)
 }

@@ -191,7 +191,8 @@ test "no other amount or combination takes less effort" (
 
   line = find_plan(request).lines[0]
   :scoops(scoops) = line.portion else panic("oil is scooped")
-  taken = effort(scoops.sum(scoop => small(Fraction.whole(scoop.times))), small(line.amount), ideal)
+  teaspoons = small(line.amount.over(Fraction(5)))
+  taken = effort(scoops.sum(scoop => small(Fraction.whole(scoop.times))), teaspoons, ideal)
   expect not efforts.any(other => other.is_below(taken))
 }
 

@@ -1,13 +1,13 @@
-// Cups and spoons. Everywhere else, a volume is a number of teaspoons.
+// Cups and spoons. Everywhere else, a volume is a number of millilitres.
 import big { Nat }
 import ./fraction { Fraction }
 import ./numerals
 import ./reading { says_measure, says_volume, come_to }
 
-pub table Unit | teaspoons: u64 | plural: Str | long_name: Str {
-  cup          | 48             | "cups"      | "cup"
-  tbsp         | 3              | "tbsp"      | "tablespoon"
-  tsp          | 1              | "tsp"       | "teaspoon"
+pub table Unit | size: u64 | plural: Str | long_name: Str {
+  cup          | 240       | "cups"      | "cup"
+  tbsp         | 15        | "tbsp"      | "tablespoon"
+  tsp          | 5         | "tsp"       | "teaspoon"
 }
 
 // Reads a unit's name in either case, with or without a plural's s or an abbreviation's period.
@@ -21,11 +21,11 @@ pub fn Unit.parse(word: Str) -> Unit? {
   none
 }
 
-pub fn Unit.volume(self, count: Fraction) -> Fraction { count.times(Fraction(@teaspoons)) }
+pub fn Unit.volume(self, count: Fraction) -> Fraction { count.times(Fraction(@size)) }
 
 // Writes a number of this unit, as in "1 1/2 cups".
 pub fn Unit.describe(self, count: Fraction) -> Text {
-  claim says_measure(result, count, @teaspoons)
+  claim says_measure(result, count, @size)
 
   name = if Fraction(1).is_below(count) { @plural } else { @name }
   proof reading.measure_reads_back(numerals.mixed(count), name)
@@ -39,7 +39,7 @@ pub fn describe_volume(volume: Fraction) -> Text {
 
   cups = volume.over(Unit.cup.volume(Fraction(1)))
   if is_whole(cups.times(Fraction(4))) or is_whole(cups.times(Fraction(3))) {
-    proof reading.one_more_term([], 0, Unit.cup.describe(cups), cups, 48)
+    proof reading.one_more_term([], 0, Unit.cup.describe(cups), cups, 240)
     proof reading.terms_read_back([Unit.cup.describe(cups)], " + ")
     return Unit.cup.describe(cups)
   }
@@ -55,17 +55,18 @@ pub fn describe_volume(volume: Fraction) -> Text {
     (count, rest) = unit.fill(left)
     if not count.is_zero() {
       part = unit.describe(Fraction.whole(count))
-      proof reading.one_more_term(parts, written, part, Fraction.whole(count), unit.teaspoons)
+      proof reading.one_more_term(parts, written, part, Fraction.whole(count), unit.size)
       parts.push(part)
     }
 
     left = rest
-    spec written += count.value() * unit.teaspoons
+    spec written += count.value() * unit.size
   }
 
   if not left.is_zero() {
-    part = Unit.tsp.describe(left)
-    proof reading.one_more_term(parts, written, part, left, 1)
+    teaspoons = left.over(Fraction(Unit.tsp.size))
+    part = Unit.tsp.describe(teaspoons)
+    proof reading.one_more_term(parts, written, part, teaspoons, 5)
     parts.push(part)
   }
 
@@ -76,10 +77,10 @@ pub fn describe_volume(volume: Fraction) -> Text {
 
 // Returns how many times the volume fills this unit, and the volume that's left over.
 fn Unit.fill(self, volume: Fraction) -> (Nat, Fraction) {
-  claim result.0.value() * @teaspoons * volume.bottom() + result.1.top() == volume.top()
+  claim result.0.value() * @size * volume.bottom() + result.1.top() == volume.top()
   claim result.1.bottom() == volume.bottom()
 
-  (count, part) = volume.over(Fraction(@teaspoons)).split()
+  (count, part) = volume.over(Fraction(@size)).split()
   (count, Fraction { numerator: part.numerator, denominator: volume.denominator })
 }
 

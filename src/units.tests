@@ -3,10 +3,10 @@ expect Unit.parse(each("tbsp", "Tbsp.", "tablespoons")) == :tbsp
 expect Unit.parse(each("tsp", "tsps", "teaspoon")) == :tsp
 expect Unit.parse(each("", "s", "t", "T", "g", "cupcakes")) is none
 
-expect describe_volume(Fraction(48)) == "1 cup"
-expect describe_volume(Fraction(16)) == "1/3 cup"
-expect describe_volume(Fraction(108)) == "2 1/4 cups"
-expect describe_volume(Fraction(17)) == "5 tbsp + 2 tsp"
-expect describe_volume(Fraction(97)) == "2 cups + 1 tsp"
-expect describe_volume(Fraction(109, 2)) == "1 cup + 2 tbsp + 1/2 tsp"
-expect describe_volume(Fraction(1, 8)) == "1/8 tsp"
+expect describe_volume(Fraction(240)) == "1 cup"
+expect describe_volume(Fraction(80)) == "1/3 cup"
+expect describe_volume(Fraction(540)) == "2 1/4 cups"
+expect describe_volume(Fraction(85)) == "5 tbsp + 2 tsp"
+expect describe_volume(Fraction(485)) == "2 cups + 1 tsp"
+expect describe_volume(Fraction(545, 2)) == "1 cup + 2 tbsp + 1/2 tsp"
+expect describe_volume(Fraction(5, 8)) == "1/8 tsp"
