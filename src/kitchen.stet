@@ -4,7 +4,7 @@ import ./fraction { Fraction, Positive }
 import ./numerals
 import ./units { Unit }
 
-// A cup or a spoon, as it's labeled.
+// A cup, a spoon or a jug, as it's labeled.
 pub data Measure { count: Positive, unit: Unit }
 
 pub fn Measure.volume(self) -> Fraction { @unit.volume(@count) }
@@ -13,7 +13,7 @@ pub fn Measure.label(self) -> Text { @unit.describe(@count) }
 
 pub data NotAMeasure { text: Text }
 
-// Reads a list such as "1 cup, 1/3 cup, 1 tsp".
+// Reads a list such as "1 cup, 1/3 cup, 5 ml".
 pub fn parse_measures(list: Str) -> List<Measure> {
   var measures = List<Measure>()
   for item in list.split(',') {
@@ -26,8 +26,8 @@ pub fn parse_measures(list: Str) -> List<Measure> {
 }
 
 fn parse_measure(text: Str) -> Measure? {
-  (number, unit) = text.cut_last(' ')
-  Measure { count: try numerals.parse_positive(number), unit: try Unit.parse(try unit) }
+  (number, unit) = try units.split_unit(text)
+  Measure { count: try numerals.parse_positive(number), unit }
 }
 
 // One measure, filled level a number of times.

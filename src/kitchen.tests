@@ -4,8 +4,12 @@ fn labels(list: Str) -> Text {
 
 expect labels("1 cup, ⅓ Cup,0.5 teaspoon, 1 1/2 tbsp,") == "1 cup; 1/3 cup; 1/2 tsp; 1 1/2 tbsp"
 expect labels("") == ""
-expect labels("1 cup, 5 ml") fails NotAMeasure { text: "5 ml" }
-expect labels(each("cup", "1", "0 cup", "1 cup 1 tsp")) fails NotAMeasure { .. }
+expect labels("2.5 ml, 250mL, ½l, 2 liters") == "2 1/2 ml; 250 ml; 1/2 l; 2 l"
+expect labels("1 cup, 5 g") fails NotAMeasure { text: "5 g" }
+
+expect labels(each("cup", "1", "0 cup", "1 cup 1 tsp", "1cup", "ml", "0ml")) fails NotAMeasure {
+  ..,
+}
 
 test "scoops of different units add up exactly" {
   measures = parse_measures("1/3 cup, 1/2 tbsp, 1/8 tsp")

@@ -16,7 +16,7 @@ import ./tolerance { Tolerance }
 data Options {
   recipe: cli.File?,     // the recipe, or else standard input
   serves: Text,          // the servings wanted
-  measures: Text,        // what you own, as in "1 cup, 1/3 cup, 1 tsp"
+  measures: Text,        // what you own, as in "1 cup, 1/3 cup, 1 tsp, 100 ml"
   stray: Text = "5%",    // how far an ingredient may stray, unless its line says
   nearby: Text = "35%",  // how far the yield may be from the servings wanted
 }
@@ -49,7 +49,9 @@ fn read_request(options: Options) -> Request {
     else fail bad_input("--serves needs a number above 0, such as 6 or 2.5")
   measures = kitchen.parse_measures(options.measures) catch e {
     shown = printf.replace_control_chars(e.text)
-    fail bad_input("--measures: \"{shown}\" isn't a measure, such as 1/2 cup, 1 tbsp or 1/4 tsp")
+    fail bad_input(
+      "--measures: \"{shown}\" isn't a measure, such as 1/2 cup, 1 tbsp, 1/4 tsp, 5 ml or 1 l"
+    )
   }
 
   stray = parse_tolerance("--stray", options.stray)

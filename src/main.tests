@@ -56,7 +56,7 @@ test "it exits with 1 if no nearby batch works" {
 }
 
 test "it exits with 2 for a bad option" {
-  option = each("--serves=0", "--serves=six", "--measures=5 ml", "--stray=5", "--nearby=100%")
+  option = each("--serves=0", "--serves=six", "--measures=5 g", "--stray=5", "--nearby=100%")
   expect spoon("custard", option) == 2 and complained("spoon: {option.cut('=').0}")
 }
 
@@ -310,4 +310,40 @@ test "a refused name can't send control characters to the terminal" {
 test "it exits with 3 if the output is lost" {
   Stdout.lost = true
   expect spoon("custard") == 3
+}
+
+// Scales a recipe with these options, and returns the exit code.
+fn scale(text: Str, options: [Str]) -> u8 {
+  Fs.files["recipe"] = copy text.bytes
+  Env.arguments = ["recipe"]
+  for option in options { Env.arguments.push(option) }
+  main()
+}
+
+test "an amount is printed in ml just when all its scoops are metric" {
+  text = "serves 4\n0.3 l stock\n1/4 tsp salt\n1 tbsp oil\n57.5 ml wine +-0%\n"
+  expect scale(text, ["--serves", "8", "--measures", "250 ml, 100 ml, 1 tbsp, 2.5 ml"]) == 0
+  expect Stdout.out == """
+    Makes 8 servings (2 × the recipe)
+
+    stock  600 ml          = 2 × 250 ml, 1 × 100 ml
+    salt   2 1/2 ml        = 1 × 2 1/2 ml
+    oil    2 tbsp          = 2 × 1 tbsp
+    wine   7 tbsp + 2 tsp  = 1 × 100 ml, 1 × 1 tbsp
+
+    No compromises.
+
+    """
+}
+
+test "scoops of a litre jug are added up in ml" {
+  expect double("serves 2\n1 l stock\n", "1 l") == 0
+  expect Stdout.out.contains("\nstock  2000 ml  = 2 × 1 l\n")
+}
+
+test "a refusal gives a volume in the unit that its line begins with" {
+  text = "serves 2\n0.3 litres stock\n10ml + 1/4 tsp rum\n1 tbsp + 5 ml oil\n"
+  expect double(text, "") == 1
+  expect complained("- stock: 3/5 l (5% allowed)\n- rum: 22 1/2 ml (5% allowed)\n")
+  expect complained("- oil: 2 tbsp + 2 tsp (5% allowed)\n")
 }

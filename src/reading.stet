@@ -44,7 +44,9 @@ pub spec fn says_servings(text: [u8], servings: Fraction) -> Bool {
 pub spec fn millilitres_in(unit: [u8]) -> Int? {
   if unit == "cup" or unit == "cups" { return 240 }
   if unit == "tbsp" { return 15 }
-  if unit == "tsp" { 5 } else { none }
+  if unit == "tsp" { return 5 }
+  if unit == "l" { return 1000 }
+  if unit == "ml" { 1 } else { none }
 }
 
 // Reads "1 1/2 cups", as a number and the millilitres in its unit.

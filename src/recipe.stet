@@ -8,10 +8,13 @@ import ./units { Unit }
 
 pub type Kind = whole | measured
 
-// The amount counts items if the ingredient is whole, and millilitres if it's measured.
-pub data Ingredient { name: Name, kind: Kind, amount: Positive, stray: Tolerance }
+// The amount counts items if the ingredient is whole, and millilitres if it's measured. `unit` is
+// the one that its line begins with, unless it's whole.
+pub data Ingredient { name: Name, kind: Kind, amount: Positive, unit: Unit?, stray: Tolerance }
 
 pub data Recipe { title: Text?, serves: Positive, ingredients: List<Ingredient> }
+
+const unit_names = "cups, tbsp, tsp, ml, l or whole"
 
 const amount_advice =
   "take it out, give it a line of its own, or write a size with a hyphen, as in \"14-oz can\""
@@ -19,7 +22,7 @@ const amount_advice =
 pub table Mistake  | message: Str {
   bad_serves       | "expected a number above 0, as in \"serves 4\""
   repeated         | "an earlier line already gives this"
-  no_unit          | "expected cups, tbsp, tsp or whole, as in \"1 cup milk\" or \"2 whole eggs\""
+  no_unit          | "expected {unit_names}, as in \"1 cup milk\" or \"2 whole eggs\""
   bad_amount       | "expected an amount above 0, such as 2, 0.5 or 1 1/2"
   no_name          | "the ingredient has no name"
   amount_in_name   | "the name has an amount in it, which wouldn't be scaled: {amount_advice}"
@@ -85,47 +88,65 @@ fn parse_ingredient(line: Str, default_stray: Tolerance) -> Ingredient {
   marked = line.replace("+/-", "±").replace("+-", "±")
   (description, percent) = marked.cut_text("±")
   words = split_words(description)
-  (kind, amount, name_start) = parse_amount(words)
+  (kind, amount, unit, name_start) = parse_amount(words)
   name = parse_name(words[name_start..])
 
   if percent is some(written) {
     stray = tolerance.parse(unicode.trim(written)) else fail Mistake.bad_stray
-    return Ingredient { name, kind, amount, stray }
+    return Ingredient { name, kind, amount, unit, stray }
   }
 
   // In "1 cup flour 2%", the cook probably meant a tolerance, and wouldn't expect the default.
   if name.ends_with("%") { fail Mistake.unmarked_percent }
-  Ingredient { name, kind, amount, stray: default_stray }
+  Ingredient { name, kind, amount, unit, stray: default_stray }
 }
 
-// Reads "2 whole", "1 1/2 cups" or "1 cup + 2 tbsp", and also returns how many words that took.
-fn parse_amount(words: [Text]) -> (Kind, Positive, Size) {
-  unit_at = words.find_where(word => is_unit(word) or word.lower_ascii() == "whole")
+// Reads "2 whole", "250ml" or "1 cup + 2 tbsp". It also returns the first unit, and how many words
+// the amount took.
+fn parse_amount(words: [Text]) -> (Kind, Positive, Unit?, Size) {
+  unit_at = words.find_where(word => ends_term(word) or word.lower_ascii() == "whole")
     else fail Mistake.no_unit
-  count = parse_positive(words[..unit_at]) else fail Mistake.bad_amount
-  unit = Unit.parse(words[unit_at]) else return (:whole, count, unit_at + 1)
-
-  var volume = unit.volume(count), end = unit_at + 1
-  while parse_added_volume(words[end..]) is some((added, size)) {
-    volume = volume.plus(added)
-    end += size
+  if not ends_term(words[unit_at]) {
+    count = parse_positive(words[..unit_at]) else fail Mistake.bad_amount
+    return (:whole, count, none, unit_at + 1)
   }
 
-  (:measured, volume, end)
+  sum = parse_sum(words) else fail Mistake.bad_amount
+  (:measured, sum.amount, sum.unit, sum.word_count)
 }
 
-// Reads "+ 2 tbsp" or "plus 2 tbsp", and also returns how many words that took.
-fn parse_added_volume(words: [Text]) -> (Fraction, Size)? {
-  if words.first() is not some("+" | "plus") { return none }
-  unit_at = try words.find_where(word => is_unit(word))
-  unit = try Unit.parse(words[unit_at])
-  (unit.volume(try parse_positive(words[1..unit_at])), unit_at + 1)
+// One term, such as "1 1/2 cups", or several that are added up. `unit` is that of the first.
+type Sum { amount: Positive, unit: Unit, word_count: Size }
+
+fn parse_sum(words: [Text]) -> Sum? {
+  var sum = try parse_term(words)
+  while words.get(sum.word_count) is some("+" | "plus") {
+    added = parse_term(words[sum.word_count + 1..]) else break
+    sum.amount = sum.amount.plus(added.amount)
+    sum.word_count += 1 + added.word_count
+  }
+
+  sum
+}
+
+fn parse_term(words: [Text]) -> Sum? {
+  word_count = (try words.find_where(word => ends_term(word))) + 1
+  text = words[..word_count].join(" ")
+  (number, unit) = try units.split_unit(text)
+  Sum { amount: unit.volume(try numerals.parse_positive(number)), unit, word_count }
+}
+
+// Says whether the word is a unit, either alone or with a number that touches it.
+fn ends_term(word: Str) -> Bool {
+  units.split_unit(word) is some((number, _))
+    and (number.is_empty() or numerals.parse(number) is not none)
 }
 
 fn parse_name(words: [Text]) -> Name {
-  // A volume is refused even where a Name could hold it, as in "2 whole cups oil".
+  // A cup or a spoon is refused even where a Name could hold it, as in "2 whole cups oil". The
+  // other units are also ordinary words, as in "2 whole L eggs".
   for at, word in words {
-    if is_unit(word.trim_chars(punctuation))
+    if is_cup_or_spoon(word.trim_chars(punctuation))
         and (at == 0 or numerals.parse(words[at - 1].trim_chars(punctuation)) is not none) {
       fail Mistake.amount_in_name
     }
@@ -138,4 +159,4 @@ fn parse_name(words: [Text]) -> Name {
 
 const punctuation = ascii_set("(),;+")
 
-fn is_unit(word: Str) -> Bool { Unit.parse(word) is not none }
+fn is_cup_or_spoon(word: Str) -> Bool { Unit.parse(word) is some(unit) and unit.is_cup_or_spoon }

@@ -47,6 +47,19 @@ expect read("title A\ntitle B") fails :bad_line(2, :repeated)
 expect read("1 cup milk") fails :no_serves
 expect read(each("", "serves 4")) fails :no_ingredients
 
+test "millilitres and litres may touch their number, but cups and spoons may not" {
+  amount = each("1500 ml", "1500ml", "1.5L", "1 1/2l", "1½ liters", "1l + 2 cups plus 20ml")
+  expect fields("{amount} milk") == "milk|measured|1500|5%"
+  expect fields(each("2tbsp oil", "1 2-l bottle")) fails :bad_line(2, :no_unit)
+  expect fields(each("1 cup + 2tbsp oil", "1 l 20 ml oil")) fails :bad_line(2, :amount_in_name)
+  expect fields(each("0ml oil", "ml oil", "1 2l bottle")) fails :bad_line(2, :bad_amount)
+}
+
+test "only a cup or a spoon is out of place in a name" {
+  expect fields("2 whole L eggs") == "L eggs|whole|2|5%"
+  expect fields("1 l cups oil") fails :bad_line(2, :amount_in_name)
+}
+
 test "the first whole after a count is the unit, and the next is part of the name" {
   expect fields("2 whole wheat tortillas") == "wheat tortillas|whole|2|5%"
   expect fields("2 whole whole-wheat tortillas") == "whole-wheat tortillas|whole|2|5%"

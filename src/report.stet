@@ -8,10 +8,10 @@ import ./plan { Line, Plan, is_measurable }
 import ./reading {
   ends_with_note, says_number, says_scoop, says_scoops, says_servings, says_volume, whole_in,
 }
-import ./recipe { Kind }
+import ./recipe { Ingredient }
 import ./refusal { Refusal }
 import ./tolerance
-import ./units
+import ./units { Unit }
 
 pub fn describe_plan(plan: Plan) -> Text {
   // The yield, the table of all the rows and the compromises are each printed whole.
@@ -80,9 +80,22 @@ fn row(line: Line) -> List<Text> {
     if is_measurable(line, owned) and line.amount.top() > 0 { can_follow(result, line, owned) }
   }
 
-  var cells: List<Text> = [line.ingredient.name, describe_amount(line.ingredient.kind, line.amount)]
-  if line.portion is :scoops(scoops) { cells.push("= {describe_scoops(largest_first(scoops))}") }
-  cells
+  name = line.ingredient.name
+  match line.portion {
+    :items(_) => [name, numerals.mixed(line.amount)]
+    :scoops(scoops) => [
+      name,
+      describe_scooped(line.amount, scoops),
+      "= {describe_scoops(largest_first(scoops))}",
+    ]
+  }
+}
+
+fn describe_scooped(volume: Fraction, scoops: [Scoop]) -> Text {
+  claim says_volume(result, volume)
+
+  is_metric = scoops.all(scoop => not scoop.measure.unit.is_cup_or_spoon)
+  if is_metric { Unit.ml.describe_amount(volume) } else { units.describe_volume(volume) }
 }
 
 fn largest_first(scoops: [Scoop]) -> List<Scoop> {
@@ -112,13 +125,6 @@ fn describe_scoop(scoop: Scoop) -> Text {
 
   proof reading.scoop_reads_back(scoop, scoop.measure.label())
   "{scoop.times} × {scoop.measure.label()}"
-}
-
-fn describe_amount(kind: Kind, amount: Fraction) -> Text {
-  match kind {
-    :whole => numerals.mixed(amount)
-    :measured => units.describe_volume(amount)
-  }
 }
 
 fn describe_servings(servings: Fraction) -> Text {
@@ -324,8 +330,14 @@ pub fn describe_refusal(refused: Refusal) -> Text {
     ideal = ingredient.amount.times(request.wanted).over(request.recipe.serves)
     name = printf.replace_control_chars(ingredient.name)
     allowed = tolerance.percent(ingredient.stray)
-    text.add("- {name}: {describe_amount(ingredient.kind, ideal)} ({allowed} allowed)\n")
+    text.add("- {name}: {describe_as_written(ingredient, ideal)} ({allowed} allowed)\n")
   }
 
   text + "Let them stray further, or try other measures or a wider --nearby."
+}
+
+// Writes an amount of the ingredient in the terms that its line begins with.
+fn describe_as_written(ingredient: Ingredient, amount: Fraction) -> Text {
+  unit = ingredient.unit else return numerals.mixed(amount)
+  if unit.is_cup_or_spoon { units.describe_volume(amount) } else { unit.describe_amount(amount) }
 }

@@ -1,24 +1,35 @@
-// Cups and spoons. Everywhere else, a volume is a number of millilitres.
+// The units that a cook writes. Everywhere else, a volume is a number of millilitres.
 import big { Nat }
 import ./fraction { Fraction }
 import ./numerals
 import ./reading { says_measure, says_volume, come_to }
 
-pub table Unit | size: u64 | plural: Str | long_name: Str {
-  cup          | 240       | "cups"      | "cup"
-  tbsp         | 15        | "tbsp"      | "tablespoon"
-  tsp          | 5         | "tsp"       | "teaspoon"
+pub table Unit | size: u64 | is_cup_or_spoon: Bool | plural: Str | long_name: Str {
+  cup          | 240       | true                  | "cups"      | "cup"
+  tbsp         | 15        | true                  | "tbsp"      | "tablespoon"
+  tsp          | 5         | true                  | "tsp"       | "teaspoon"
+  ml           | 1         | false                 | "ml"        | "millilitre"
+  l            | 1000      | false                 | "l"         | "litre"
 }
 
 // Reads a unit's name in either case, with or without a plural's s or an abbreviation's period.
 pub fn Unit.parse(word: Str) -> Unit? {
-  lower = word.lower_ascii()
+  lower = word.lower_ascii().replace("liter", "litre")
   singular = lower.trim_suffix(".").trim_suffix("s")
   for unit in Unit.all {
     if singular == unit.name or singular == unit.long_name { return unit }
   }
 
   none
+}
+
+// Splits "1 1/2 cups" or "250ml" before its unit. A cup or a spoon can't touch its number.
+pub fn split_unit(text: Str) -> (Str, Unit)? {
+  at = try text.bytes.find_where(byte => byte.is_letter())
+  number = text[..at]
+  unit = try Unit.parse(text[at..])
+  if unit.is_cup_or_spoon and not number.is_empty() and not number.ends_with(" ") { return none }
+  (number, unit)
 }
 
 pub fn Unit.volume(self, count: Fraction) -> Fraction { count.times(Fraction(@size)) }
@@ -32,6 +43,16 @@ pub fn Unit.describe(self, count: Fraction) -> Text {
   "{numerals.mixed(count)} {name}"
 }
 
+// Writes an amount exactly in this one unit.
+pub fn Unit.describe_amount(self, amount: Fraction) -> Text {
+  claim says_volume(result, amount)
+
+  count = amount.over(Fraction(@size))
+  proof reading.one_more_term([], 0, @describe(count), count, @size)
+  proof reading.terms_read_back([@describe(count)], " + ")
+  @describe(count)
+}
+
 // Writes a volume exactly. It's in cups if it's a whole number of quarters or thirds of one, and is
 // otherwise broken down, as in "1 cup + 2 tbsp + 1/2 tsp".
 pub fn describe_volume(volume: Fraction) -> Text {
@@ -39,9 +60,7 @@ pub fn describe_volume(volume: Fraction) -> Text {
 
   cups = volume.over(Unit.cup.volume(Fraction(1)))
   if is_whole(cups.times(Fraction(4))) or is_whole(cups.times(Fraction(3))) {
-    proof reading.one_more_term([], 0, Unit.cup.describe(cups), cups, 240)
-    proof reading.terms_read_back([Unit.cup.describe(cups)], " + ")
-    return Unit.cup.describe(cups)
+    return Unit.cup.describe_amount(volume)
   }
 
   var parts = List<Text>(), left = volume

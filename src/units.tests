@@ -1,6 +1,8 @@
 expect Unit.parse(each("cup", "Cups")) == :cup
 expect Unit.parse(each("tbsp", "Tbsp.", "tablespoons")) == :tbsp
 expect Unit.parse(each("tsp", "tsps", "teaspoon")) == :tsp
+expect Unit.parse(each("ml", "mL", "mls.", "millilitre", "Milliliters")) == :ml
+expect Unit.parse(each("l", "L", "litres", "liter")) == :l
 expect Unit.parse(each("", "s", "t", "T", "g", "cupcakes")) is none
 
 expect describe_volume(Fraction(240)) == "1 cup"
