@@ -2,12 +2,12 @@
 import big { Nat }
 import ./fraction { Fraction, Positive }
 import ./numerals
-import ./units { Unit }
+import ./units { VolumeUnit }
 
 // A cup, a spoon or a jug, as it's labeled.
-pub data Measure { count: Positive, unit: Unit }
+pub data Measure { count: Positive, unit: VolumeUnit }
 
-pub fn Measure.volume(self) -> Fraction { @unit.volume(@count) }
+pub fn Measure.volume(self) -> Fraction { @unit.amount(@count) }
 
 pub fn Measure.label(self) -> Text { @unit.describe(@count) }
 
@@ -27,7 +27,7 @@ pub fn parse_measures(list: Str) -> List<Measure> {
 
 fn parse_measure(text: Str) -> Measure? {
   (number, unit) = try units.split_unit(text)
-  Measure { count: try numerals.parse_positive(number), unit }
+  Measure { count: try numerals.parse_positive(number), unit: try VolumeUnit.of(unit) }
 }
 
 // One measure, filled level a number of times.

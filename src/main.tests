@@ -10,7 +10,7 @@ import ./search { Search }
 fn recipes() -> FakeDisk {
   var disk = FakeDisk.new()
   disk.files["custard"] = copy "serves 9\n1 whole egg +-0%\n1 cup + 1 tsp milk\n".bytes
-  disk.files["weighed"] = copy "serves 9\n200 g butter\n".bytes
+  disk.files["sticks"] = copy "serves 9\n2 sticks butter\n".bytes
   disk.files["latin1"] = concat(["serves 9\n1 cup cr", [0xe8], "me\n"])
   disk.files["escape"] = copy "title \u{1b}[2J\nserves 7\n1 cup + 1 tsp \u{1b}[J\n".bytes
   disk.files["numbered"] = copy "title \u{1b}[2J\nserves 7\n1 cup + 1 tsp \u{1b}[2J\n".bytes
@@ -63,7 +63,8 @@ test "it exits with 2 for a bad option" {
 test "it exits with 2 for a bad recipe" {
   expect spoon("missing") == 2 and complained("no such file")
   expect spoon("latin1") == 2 and complained("isn't UTF-8")
-  expect spoon("weighed") == 2 and complained("line 2: expected cups")
+  expect spoon("sticks") == 2
+  expect complained("line 2: expected cups, tbsp, tsp, ml, l, g, kg, oz, lb or whole")
 }
 
 // Scales a recipe for 2 to 4 servings, and returns the exit code.
@@ -346,4 +347,11 @@ test "a refusal gives a volume in the unit that its line begins with" {
   expect double(text, "") == 1
   expect complained("- stock: 3/5 l (5% allowed)\n- rum: 22 1/2 ml (5% allowed)\n")
   expect complained("- oil: 2 tbsp + 2 tsp (5% allowed)\n")
+}
+
+test "a weight is never scooped, and a refusal gives it in the unit that its line begins with" {
+  text = "serves 2\n1 pound + 6 oz beef\n1/3 kilogram rice\n112.5g butter\n1 cup milk\n"
+  expect double(text) == 1 and not Stderr.bytes.contains("milk")
+  expect complained("- beef: 2 3/4 lb (5% allowed)\n- rice: 2/3 kg (5% allowed)\n")
+  expect complained("- butter: 225 g (5% allowed)\n")
 }

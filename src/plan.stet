@@ -61,7 +61,7 @@ pub spec fn is_measurable(line: Line, owned: [Measure]) -> Bool {
     :items(count) => line.ingredient.kind is :whole
       and line.amount.top() == count.value()
       and line.amount.bottom() == 1
-    :scoops(scoops) => line.ingredient.kind is :measured
+    :scoops(scoops) => line.ingredient.kind is :volume
       and (every scoop in scoops { owned.has(scoop.measure) })
       and add_up_to(scoops, line.amount)
   }
@@ -145,7 +145,7 @@ pub fn checked_line(
 
   amount = match portion {
     :items(count) if ingredient.kind is :whole => Fraction.whole(count)
-    :scoops(scoops) if ingredient.kind is :measured => {
+    :scoops(scoops) if ingredient.kind is :volume => {
       if not scoops.all(scoop => request.measures.has(scoop.measure)) {
         fail Flaw.measure_not_owned
       }

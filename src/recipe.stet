@@ -4,17 +4,15 @@ import ./fraction { Fraction, Positive }
 import ./names { Name }
 import ./numerals
 import ./tolerance { Tolerance }
-import ./units { Unit }
+import ./units { Kind, Unit }
 
-pub type Kind = whole | measured
-
-// The amount counts items if the ingredient is whole, and millilitres if it's measured. `unit` is
-// the one that its line begins with, unless it's whole.
+// The amount counts items, millilitres or milligrams, by its kind. `unit` is the one that its line
+// begins with, unless it's whole.
 pub data Ingredient { name: Name, kind: Kind, amount: Positive, unit: Unit?, stray: Tolerance }
 
 pub data Recipe { title: Text?, serves: Positive, ingredients: List<Ingredient> }
 
-const unit_names = "cups, tbsp, tsp, ml, l or whole"
+const unit_names = "cups, tbsp, tsp, ml, l, g, kg, oz, lb or whole"
 
 const amount_advice =
   "take it out, give it a line of its own, or write a size with a hyphen, as in \"14-oz can\""
@@ -24,6 +22,7 @@ pub table Mistake  | message: Str {
   repeated         | "an earlier line already gives this"
   no_unit          | "expected {unit_names}, as in \"1 cup milk\" or \"2 whole eggs\""
   bad_amount       | "expected an amount above 0, such as 2, 0.5 or 1 1/2"
+  mixed_sum        | "a weight and a volume can't be added together"
   no_name          | "the ingredient has no name"
   amount_in_name   | "the name has an amount in it, which wouldn't be scaled: {amount_advice}"
   bad_stray        | "expected a percentage below 100%, as in \"+-5%\""
@@ -112,7 +111,7 @@ fn parse_amount(words: [Text]) -> (Kind, Positive, Unit?, Size) {
   }
 
   sum = parse_sum(words) else fail Mistake.bad_amount
-  (:measured, sum.amount, sum.unit, sum.word_count)
+  (sum.unit.kind, sum.amount, sum.unit, sum.word_count)
 }
 
 // One term, such as "1 1/2 cups", or several that are added up. `unit` is that of the first.
@@ -122,6 +121,7 @@ fn parse_sum(words: [Text]) -> Sum? {
   var sum = try parse_term(words)
   while words.get(sum.word_count) is some("+" | "plus") {
     added = parse_term(words[sum.word_count + 1..]) else break
+    if added.unit.kind != sum.unit.kind { fail Mistake.mixed_sum }
     sum.amount = sum.amount.plus(added.amount)
     sum.word_count += 1 + added.word_count
   }
@@ -133,7 +133,7 @@ fn parse_term(words: [Text]) -> Sum? {
   word_count = (try words.find_where(word => ends_term(word))) + 1
   text = words[..word_count].join(" ")
   (number, unit) = try units.split_unit(text)
-  Sum { amount: unit.volume(try numerals.parse_positive(number)), unit, word_count }
+  Sum { amount: unit.amount(try numerals.parse_positive(number)), unit, word_count }
 }
 
 // Says whether the word is a unit, either alone or with a number that touches it.

@@ -19,16 +19,16 @@ test "a comment or a title that ends in a lone CR doesn't hide the next ingredie
   expect recipe.ingredients.map(ingredient => ingredient.name) == ["flour", "milk"]
 }
 
-expect fields("1 1/2 cups plain flour") == "plain flour|measured|360|5%"
-expect fields("1\u{a0}cup whole milk, ±10%") == "whole milk|measured|240|10%"
-expect fields("1 cup 2% milk") == "2% milk|measured|240|5%"
-expect fields("1 cup milk 2% +/- 0%") == "milk 2%|measured|240|0%"
-expect fields("1 cup + 2 tbsp plus ½ tsp sugar") == "sugar|measured|272 1/2|5%"
+expect fields("1 1/2 cups plain flour") == "plain flour|volume|360|5%"
+expect fields("1\u{a0}cup whole milk, ±10%") == "whole milk|volume|240|10%"
+expect fields("1 cup 2% milk") == "2% milk|volume|240|5%"
+expect fields("1 cup milk 2% +/- 0%") == "milk 2%|volume|240|0%"
+expect fields("1 cup + 2 tbsp plus ½ tsp sugar") == "sugar|volume|272 1/2|5%"
 expect fields("2 whole eggs +-12.5%") == "eggs|whole|2|12.5%"
 expect fields("1/2 whole onion") == "onion|whole|1/2|5%"
 expect fields("6 whole peanut butter cups") == "peanut butter cups|whole|6|5%"
 
-expect fields(each("2 eggs", "200 g butter", "1 cpu milk")) fails :bad_line(2, :no_unit)
+expect fields(each("2 eggs", "2 sticks butter", "1 cpu milk")) fails :bad_line(2, :no_unit)
 expect fields(each("0 cups milk", "cup milk", "2-3 whole eggs")) fails :bad_line(2, :bad_amount)
 expect fields(each("1 cup", "1 cup , +-5%")) fails :bad_line(2, :no_name)
 expect fields(each("1 cup milk +-5", "1 cup milk +-100%")) fails :bad_line(2, :bad_stray)
@@ -49,13 +49,26 @@ expect read(each("", "serves 4")) fails :no_ingredients
 
 test "millilitres and litres may touch their number, but cups and spoons may not" {
   amount = each("1500 ml", "1500ml", "1.5L", "1 1/2l", "1½ liters", "1l + 2 cups plus 20ml")
-  expect fields("{amount} milk") == "milk|measured|1500|5%"
+  expect fields("{amount} milk") == "milk|volume|1500|5%"
   expect fields(each("2tbsp oil", "1 2-l bottle")) fails :bad_line(2, :no_unit)
   expect fields(each("1 cup + 2tbsp oil", "1 l 20 ml oil")) fails :bad_line(2, :amount_in_name)
   expect fields(each("0ml oil", "ml oil", "1 2l bottle")) fails :bad_line(2, :bad_amount)
 }
 
+test "a weight is read exactly, in any of its units" {
+  amount = each("567 g", "567g", "0.567 kg", "20 ounces", "1¼lb", "1 lb + 4oz", "1 lb plus 113.4 g")
+  expect fields("{amount} whole almonds") == "whole almonds|weight|567000|5%"
+}
+
+test "a weight and a volume can't be added" {
+  amount = each("1 cup + 50 g", "1 lb plus 1 tbsp", "1l + 1 cup + 2oz")
+  expect fields("{amount} flour") fails :bad_line(2, :mixed_sum)
+}
+
 test "only a cup or a spoon is out of place in a name" {
+  expect fields("1 cup gram flour") == "gram flour|volume|240|5%"
+  expect fields("1 whole pound cake") == "pound cake|whole|1|5%"
+  expect fields("1 lb pound cake") == "pound cake|weight|453600|5%"
   expect fields("2 whole L eggs") == "L eggs|whole|2|5%"
   expect fields("1 l cups oil") fails :bad_line(2, :amount_in_name)
 }
@@ -67,8 +80,8 @@ test "the first whole after a count is the unit, and the next is part of the nam
 
 test "an amount that's written like a size or a brand stays in the name" {
   expect fields("1 whole eggs x2") == "eggs x2|whole|1|5%"
-  expect fields("1 cup + 1/2-cup sugar") == "+ 1/2-cup sugar|measured|240|5%"
-  expect fields("1 cup + 1/2 cup sugar") == "sugar|measured|360|5%"
+  expect fields("1 cup + 1/2-cup sugar") == "+ 1/2-cup sugar|volume|240|5%"
+  expect fields("1 cup + 1/2 cup sugar") == "sugar|volume|360|5%"
 }
 
 test "a typeset space separates words as a plain one does" {
@@ -76,7 +89,7 @@ test "a typeset space separates words as a plain one does" {
   expect fields("2 whole cups{space}oil") fails :bad_line(2, :amount_in_name)
   expect fields("1 cup flour 2%{space}") fails :bad_line(2, :unmarked_percent)
   expect fields("1 cup {space}") fails :bad_line(2, :no_name)
-  expect fields("1{space}½{space}cups plain{space}flour") == "plain flour|measured|360|5%"
+  expect fields("1{space}½{space}cups plain{space}flour") == "plain flour|volume|360|5%"
 }
 
 table Word | text: Str {
@@ -84,6 +97,8 @@ table Word | text: Str {
   half     | "1/2"
   zero     | "0"
   cup      | "cup"
+  grams    | "5g"
+  pound    | "lb"
   whole    | "whole"
   plus     | "+"
   flour    | "flour"
@@ -181,7 +196,7 @@ test "every way to write one number is judged, at either end of a name" {
     phrase = "{before.text}{number.text}{after.text}"
     for name in ["{phrase} stock", "V8 stock {phrase}"] {
       if before.excuses or after.excuses {
-        expect fields("1 cup {name} +-5%") == "{name}|measured|240|5%"
+        expect fields("1 cup {name} +-5%") == "{name}|volume|240|5%"
       } else {
         expect fields("1 cup {name} +-5%") fails :bad_line(2, :amount_in_name)
       }

@@ -27,10 +27,11 @@ spec fn has_no_plain_way(ingredient: Ingredient, request: Request) -> Bool {
   bottom = ingredient.amount.bottom() * request.wanted.bottom() * request.recipe.serves.top()
   match ingredient.kind {
     :whole => no_whole_number_within(top, bottom, ingredient.stray)
-    :measured => every measure in request.measures {
+    :volume => every measure in request.measures {
       volume_top = measure.count.top() * measure.unit.size
       no_whole_number_within(top * measure.count.bottom(), bottom * volume_top, ingredient.stray)
     }
+    :weight => true
   }
 }
 
@@ -66,13 +67,14 @@ fn has_plain_way(ingredient: Ingredient, request: Request) -> Bool {
   ideal = ingredient.amount.times(request.wanted).over(request.recipe.serves)
   match ingredient.kind {
     :whole => allows_a_whole_number(ingredient.stray, ideal)
-    :measured => {
+    :volume => {
       for measure in request.measures {
         if allows_a_whole_number(ingredient.stray, ideal.over(measure.volume())) { return true }
       }
 
       false
     }
+    :weight => false
   }
 }
 

@@ -63,7 +63,7 @@ spec fn can_follow(cells: [Text], line: Line, owned: [Measure]) -> Bool {
       and whole_in(count) is some(items)
       and items * line.amount.bottom() == line.amount.top()
     [name, volume, how] => name == line.ingredient.name
-      and line.ingredient.kind is :measured
+      and line.ingredient.kind is :volume
       and says_volume(volume, line.amount)
       and how.bytes.strip_prefix("= ") is some(listed)
       and any scoops: List<Scoop> {

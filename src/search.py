@@ -63,7 +63,11 @@ class Batch(NamedTuple):
 
 
 def list_needs(recipe, volumes, most_servings):
-    sizes = {stet.Kind.whole: [Fraction(1)], stet.Kind.measured: [exact(each) for each in volumes]}
+    sizes = {
+        stet.Kind.whole: [Fraction(1)],
+        stet.Kind.volume: [exact(each) for each in volumes],
+        stet.Kind.weight: [],
+    }
     needs = []
     for each in recipe.ingredients:
         per_serving, stray = exact(each.amount) / exact(recipe.serves), exact(each.stray)

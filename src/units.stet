@@ -1,16 +1,25 @@
-// The units that a cook writes. Everywhere else, a volume is a number of millilitres.
+// The units that a cook writes. Everywhere else, a volume is a number of millilitres, and a
+// weight is a number of milligrams.
 import big { Nat }
 import ./fraction { Fraction }
 import ./numerals
 import ./reading { says_measure, says_volume, come_to }
 
-pub table Unit | size: u64 | is_cup_or_spoon: Bool | plural: Str | long_name: Str {
-  cup          | 240       | true                  | "cups"      | "cup"
-  tbsp         | 15        | true                  | "tbsp"      | "tablespoon"
-  tsp          | 5         | true                  | "tsp"       | "teaspoon"
-  ml           | 1         | false                 | "ml"        | "millilitre"
-  l            | 1000      | false                 | "l"         | "litre"
+pub type Kind = whole | volume | weight
+
+pub table Unit | kind: Kind | size: u64 | is_cup_or_spoon: Bool | plural: Str | long_name: Str {
+  cup          | :volume    | 240       | true                  | "cups"      | "cup"
+  tbsp         | :volume    | 15        | true                  | "tbsp"      | "tablespoon"
+  tsp          | :volume    | 5         | true                  | "tsp"       | "teaspoon"
+  ml           | :volume    | 1         | false                 | "ml"        | "millilitre"
+  l            | :volume    | 1000      | false                 | "l"         | "litre"
+  g            | :weight    | 1000      | false                 | "g"         | "gram"
+  kg           | :weight    | 1_000_000 | false                 | "kg"        | "kilogram"
+  oz           | :weight    | 28_350    | false                 | "oz"        | "ounce"
+  lb           | :weight    | 453_600   | false                 | "lb"        | "pound"
 }
+
+pub type VolumeUnit = Unit where it.kind is :volume
 
 // Reads a unit's name in either case, with or without a plural's s or an abbreviation's period.
 pub fn Unit.parse(word: Str) -> Unit? {
@@ -32,24 +41,27 @@ pub fn split_unit(text: Str) -> (Str, Unit)? {
   (number, unit)
 }
 
-pub fn Unit.volume(self, count: Fraction) -> Fraction { count.times(Fraction(@size)) }
+pub fn Unit.amount(self, count: Fraction) -> Fraction { count.times(Fraction(@size)) }
 
 // Writes a number of this unit, as in "1 1/2 cups".
 pub fn Unit.describe(self, count: Fraction) -> Text {
-  claim says_measure(result, count, @size)
+  claim if @kind is :volume { says_measure(result, count, @size) }
 
   name = if Fraction(1).is_below(count) { @plural } else { @name }
-  proof reading.measure_reads_back(numerals.mixed(count), name)
+  proof if @kind is :volume { reading.measure_reads_back(numerals.mixed(count), name) }
   "{numerals.mixed(count)} {name}"
 }
 
 // Writes an amount exactly in this one unit.
 pub fn Unit.describe_amount(self, amount: Fraction) -> Text {
-  claim says_volume(result, amount)
+  claim if @kind is :volume { says_volume(result, amount) }
 
   count = amount.over(Fraction(@size))
-  proof reading.one_more_term([], 0, @describe(count), count, @size)
-  proof reading.terms_read_back([@describe(count)], " + ")
+  proof if @kind is :volume {
+    reading.one_more_term([], 0, @describe(count), count, @size)
+    reading.terms_read_back([@describe(count)], " + ")
+  }
+
   @describe(count)
 }
 
@@ -58,7 +70,7 @@ pub fn Unit.describe_amount(self, amount: Fraction) -> Text {
 pub fn describe_volume(volume: Fraction) -> Text {
   claim says_volume(result, volume)
 
-  cups = volume.over(Unit.cup.volume(Fraction(1)))
+  cups = volume.over(Unit.cup.amount(Fraction(1)))
   if is_whole(cups.times(Fraction(4))) or is_whole(cups.times(Fraction(3))) {
     return Unit.cup.describe_amount(volume)
   }
