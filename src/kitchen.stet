@@ -1,8 +1,8 @@
-// The measures that a cook owns, and scoops of them.
+// The measures and the scale that a cook owns, and scoops of those measures.
 import big { Nat }
 import ./fraction { Fraction, Positive }
-import ./numerals
-import ./units { VolumeUnit }
+import ./numerals { Terminating }
+import ./units { Unit, VolumeUnit }
 
 // A cup, a spoon or a jug, as it's labeled.
 pub data Measure { count: Positive, unit: VolumeUnit }
@@ -29,6 +29,25 @@ fn parse_measure(text: Str) -> Measure? {
   (number, unit) = try units.split_unit(text)
   Measure { count: try numerals.parse_positive(number), unit: try VolumeUnit.of(unit) }
 }
+
+pub type Step = Terminating where not it.numerator.is_zero()
+pub type ScaleUnit = Unit where it is :g | :oz
+
+// A kitchen scale, which shows whole steps of this many of its unit.
+pub data Scale { step: Step, unit: ScaleUnit }
+
+// Reads a step such as "5 g" or "0.1 oz".
+pub fn parse_scale(text: Str) -> Scale? {
+  (number, unit) = try units.split_unit(text.trim())
+  Scale { step: try Step.of(try numerals.parse_terminating(number)), unit: try ScaleUnit.of(unit) }
+}
+
+// Returns the number that the scale shows for this many steps.
+pub fn Scale.shown(self, steps: Nat) -> Terminating { @step.times(Fraction.whole(steps)) }
+
+pub fn Scale.weight(self, steps: Nat) -> Fraction { @unit.amount(@shown(steps)) }
+
+pub fn Scale.step_weight(self) -> Fraction { @unit.amount(@step) }
 
 // One measure, filled level a number of times.
 pub data Scoop { measure: Measure, times: Nat }

@@ -17,3 +17,13 @@ test "scoops of different units add up exactly" {
   expect total_volume(scoops).equals(Fraction(705, 4))
   expect total_volume([]).is_zero()
 }
+
+test "a scale's step is a whole number or a decimal above 0, in g or oz" {
+  expect parse_scale(each("5 g", "5g", " 5.0 Grams "))?.step_weight() is some(five)
+    and five.equals(Fraction(5000))
+  expect parse_scale(each("0.1 oz", ".1oz", "0.10 ounce"))?.step_weight() is some(tenth)
+    and tenth.equals(Fraction(2835))
+}
+
+expect parse_scale(each("", "5", "g", "0 g", "0.0 oz", "-1 g", "1/8 oz", "½ g", "1 1/2 g")) is none
+expect parse_scale(each("1 kg", "1 lb", "5 ml", "1 tsp", "5 g, 1 oz", "1 g + 1 g")) is none

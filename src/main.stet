@@ -1,4 +1,4 @@
-// spoon [RECIPE] --serves N --measures LIST [--stray PERCENT] [--nearby PERCENT]
+// spoon [RECIPE] --serves N [--measures LIST] [--scale STEP] [--stray PERCENT] [--nearby PERCENT]
 import cli
 import glue
 import io
@@ -12,19 +12,21 @@ import ./report
 import ./search
 import ./tolerance { Tolerance }
 
-// Scales a recipe to the cups and spoons that you own.
+// Scales a recipe to the cups, spoons and scale that you own.
 data Options {
   recipe: cli.File?,     // the recipe, or else standard input
   serves: Text,          // the servings wanted
-  measures: Text,        // what you own, as in "1 cup, 1/3 cup, 1 tsp, 100 ml"
+  measures: Text?,       // what you own, as in "1 cup, 1/3 cup, 1 tsp, 100 ml"
+  scale: Text?,          // the step that your scale reads in, as in "5 g" or "0.1 oz"
   stray: Text = "5%",    // how far an ingredient may stray, unless its line says
   nearby: Text = "35%",  // how far the yield may be from the servings wanted
-}
+} where measures is not none or scale is not none, "--measures is needed, unless you give --scale"
 
 Options is cli.Cli {
   recipe as "RECIPE",
   serves as "-s --serves N",
   measures as "-m --measures LIST",
+  scale as "--scale STEP",
   stray as "--stray PERCENT",
   nearby as "--nearby PERCENT"
 }
@@ -44,23 +46,30 @@ fn parse_tolerance(option: Str, text: Str) -> Tolerance {
   tolerance.parse(text) else fail bad_input("{option} needs a percentage below 100%, such as 5%")
 }
 
+fn parse_scale(text: Str) -> kitchen.Scale {
+  kitchen.parse_scale(text) else fail bad_input(
+    "--scale needs a whole number or a decimal above 0, in g or oz, such as 5 g"
+  )
+}
+
 fn read_request(options: Options) -> Request {
   wanted = numerals.parse_positive(options.serves)
     else fail bad_input("--serves needs a number above 0, such as 6 or 2.5")
-  measures = kitchen.parse_measures(options.measures) catch e {
+  measures = kitchen.parse_measures(options.measures else "") catch e {
     shown = printf.replace_control_chars(e.text)
     fail bad_input(
       "--measures: \"{shown}\" isn't a measure, such as 1/2 cup, 1 tbsp, 1/4 tsp, 5 ml or 1 l"
     )
   }
 
+  scale = options.scale.map(text => parse_scale(text))
   stray = parse_tolerance("--stray", options.stray)
   nearby = parse_tolerance("--nearby", options.nearby)
 
   bytes = io.reader_or_stdin(options.recipe?.path()).read_all() catch e { fail bad_input("{e}") }
   text = bytes.utf8() else fail bad_input("the recipe isn't UTF-8 text")
   written = recipe.parse(text, stray) catch e { fail bad_input(e.message()) }
-  Request { recipe: written, measures, wanted, nearby }
+  Request { recipe: written, measures, scale, wanted, nearby }
 }
 
 fn find_plan(request: Request) -> Plan {

@@ -56,7 +56,14 @@ test "it exits with 1 if no nearby batch works" {
 }
 
 test "it exits with 2 for a bad option" {
-  option = each("--serves=0", "--serves=six", "--measures=5 g", "--stray=5", "--nearby=100%")
+  option = each(
+    "--serves=0",
+    "--serves=six",
+    "--measures=5 g",
+    "--scale=1/2 oz",
+    "--stray=5",
+    "--nearby=100%",
+  )
   expect spoon("custard", option) == 2 and complained("spoon: {option.cut('=').0}")
 }
 
@@ -354,4 +361,49 @@ test "a weight is never scooped, and a refusal gives it in the unit that its lin
   expect double(text) == 1 and not Stderr.bytes.contains("milk")
   expect complained("- beef: 2 3/4 lb (5% allowed)\n- rice: 2/3 kg (5% allowed)\n")
   expect complained("- butter: 225 g (5% allowed)\n")
+}
+
+test "either measures or a scale has to be given" {
+  expect scale("serves 2\n1 whole egg\n", ["--serves", "4"]) == 2
+  expect Stdout.out == "" and "{Log.line.calls[0].args.s}".contains("spoon: --measures is needed")
+}
+
+test "a weight is printed in the scale's unit, as a decimal" {
+  text = "serves 4\n1 lb + 4 oz ground beef\n0.5 kg tomatoes\n3 ounces cheese\n2 whole onions\n"
+  expect scale(text, ["--serves", "6", "--scale", "0.1 oz"]) == 0
+  expect Stdout.out == """
+    Makes 6 servings (1 1/2 × the recipe)
+
+    ground beef  30 oz    = on the scale
+    tomatoes     26.5 oz  = on the scale
+    cheese       4.5 oz   = on the scale
+    onions       3
+
+    Compromises:
+    - tomatoes: about 0.2% more than this batch calls for (5% allowed).
+
+    """
+}
+
+test "a weighed ingredient counts toward the real yield like any other" {
+  text = "serves 4\n100 g rice +-15%\n1 whole egg +-15%\n"
+  expect scale(text, ["--serves", "9", "--scale", "100 g", "--nearby", "0%"]) == 0
+  expect Stdout.out == """
+    Makes 9 servings (2 1/4 × the recipe)
+
+    rice  200 g  = on the scale
+    egg   2
+
+    Compromises:
+    - rice: about 11.1% less than this batch calls for (15% allowed).
+    - egg: about 11.1% less than this batch calls for (15% allowed).
+    - Every ingredient is short, so this really makes at most 8 servings.
+
+    """
+}
+
+test "a scale can't measure a volume, or less than a step" {
+  text = "serves 2\n1 cup milk\n1 g saffron +-99%\n50 g rice\n"
+  expect scale(text, ["--serves", "4", "--scale", "5 g"]) == 1
+  expect complained("enough:\n- milk: 2 cups (5% allowed)\n- saffron: 2 g (99% allowed)\nLet")
 }

@@ -2,7 +2,7 @@
 import big { Nat }
 import system
 import ./fraction { Fraction, Positive }
-import ./reading { says_number, whole_in }
+import ./reading { says_decimal, says_number, whole_in }
 
 const glyphs: List<(Text, Text)> = [
   ("½", "1/2"),
@@ -34,6 +34,14 @@ pub fn parse(text: Str) -> Fraction? {
 
 pub fn parse_positive(text: Str) -> Positive? { Positive.of(try parse(text)) }
 
+// A number whose decimal places come to an end, since its denominator is a power of ten.
+pub type Terminating = Fraction where "{it.denominator}".trim_chars("0") == "1"
+
+// Reads a number such as 2 or 1.5, but not 3/4.
+pub fn parse_terminating(text: Str) -> Terminating? {
+  Terminating.of(try parse_decimal(text.trim()))
+}
+
 fn parse_digits(text: Str) -> Nat? { Nat.parse_decimal(text, system.no_limit) }
 
 fn parse_slashed(word: Str) -> Fraction? {
@@ -64,6 +72,21 @@ pub fn mixed(number: Fraction) -> Text {
   if part.is_zero() { return "{whole}" }
   slashed = "{part.numerator}/{part.denominator}"
   if whole.is_zero() { slashed } else { "{whole} {slashed}" }
+}
+
+// Writes a number exactly, with no trailing zeros, as in 200 or 26.5.
+pub fn exact_decimal(number: Terminating) -> Text {
+  claim says_decimal(result, number)
+
+  (whole, part) = number.split()
+  var places = "", left = part
+  while not left.is_zero() {
+    (digit, rest) = left.times(Fraction(10)).split()
+    places.add("{digit}")
+    left = rest
+  }
+
+  if places.is_empty() { "{whole}" } else { "{whole}.{places}" }
 }
 
 // Writes a number to one decimal place, and says so if that isn't exact, as in "about 3.3".

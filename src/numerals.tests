@@ -23,3 +23,15 @@ expect rounded(Fraction(25, 2)) == "12.5"
 expect rounded(Fraction(20, 3)) == "about 6.7"
 expect rounded(Fraction(999, 100)) == "about 10"
 expect rounded(Fraction(1, 1000)) == "under 0.1"
+
+fn rewritten(text: Str) -> Text? { exact_decimal(try parse_terminating(text)) }
+
+expect rewritten(each("200", "200.00", "0200")) == "200"
+expect rewritten(each("0.05", ".050")) == "0.05"
+expect rewritten(each("1/2", "½", "1 1/2", "1 0", "1.", "")) is none
+
+test "a decimal reads back the same, and has no trailing zeros" (digits: Nat, places: u8) {
+  number = Fraction { numerator: digits, denominator: Nat.from_u64(10).pow(places) }
+  text = exact_decimal(number)
+  expect reads_as(text, number) and not (text.has('.') and text.ends_with("0"))
+}

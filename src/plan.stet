@@ -2,14 +2,20 @@
 // so its answer is checked here, and the claims say that no Plan can skip the check.
 import big { Nat }
 import ./fraction { Fraction, Positive }
-import ./kitchen { Measure, Scoop, add_up_to }
+import ./kitchen { Measure, Scale, Scoop, add_up_to }
 import ./recipe { Ingredient, Recipe }
 import ./tolerance { Tolerance, allows, is_within }
 
 // What the cook asks for. `nearby` is how far the yield may be from the servings wanted.
-pub data Request { recipe: Recipe, measures: List<Measure>, wanted: Positive, nearby: Tolerance }
+pub data Request {
+  recipe: Recipe,
+  measures: List<Measure>,
+  scale: Scale? = none,
+  wanted: Positive,
+  nearby: Tolerance,
+}
 
-pub type Portion = items(Nat) | scoops(List<Scoop>)
+pub type Portion = items(Nat) | scoops(List<Scoop>) | steps(Scale, Nat)
 
 // A batch that hasn't been checked yet, with a portion for each ingredient, in the recipe's order.
 pub data Proposal { servings: Positive, portions: List<Portion> }
@@ -27,8 +33,8 @@ pub type Plan {
   claim every at, line in @lines { line.ingredient == @request.recipe.ingredients[at] }
   claim every line in @lines { line.amount.top() > 0 }
 
-  // **Whole eggs, and the cook's own measures.**
-  claim every line in @lines { is_measurable(line, @request.measures) }
+  // **Whole eggs, and the cook's own measures and scale.**
+  claim every line in @lines { is_measurable(line, @request) }
 
   // **In range.** Each amount is near enough to its share of the batch that's really made.
   claim every line in @lines { is_scaled(line, @request.recipe.serves, @servings) }
@@ -54,16 +60,20 @@ spec fn is_at_edge(servings: Fraction, request: Request) -> Bool {
   gap * request.nearby.bottom() == wanted * request.nearby.top()
 }
 
-// Says that the line's amount is a whole number of an ingredient that won't divide, or else the
-// exact sum of scoops of these measures.
-pub spec fn is_measurable(line: Line, owned: [Measure]) -> Bool {
+// Says that the line's amount is a whole number of an ingredient that won't divide, the exact sum
+// of scoops of the cook's measures, or a whole number of steps on the cook's scale.
+pub spec fn is_measurable(line: Line, request: Request) -> Bool {
   match line.portion {
     :items(count) => line.ingredient.kind is :whole
       and line.amount.top() == count.value()
       and line.amount.bottom() == 1
     :scoops(scoops) => line.ingredient.kind is :volume
-      and (every scoop in scoops { owned.has(scoop.measure) })
+      and (every scoop in scoops { request.measures.has(scoop.measure) })
       and add_up_to(scoops, line.amount)
+    :steps(scale, steps) => line.ingredient.kind is :weight
+      and request.scale == some(scale)
+      and line.amount.top() == steps.value() * scale.step.top() * scale.unit.size
+      and line.amount.bottom() == scale.step.bottom()
   }
 }
 
@@ -83,7 +93,7 @@ pub spec fn is_sound(
 ) -> Bool {
   line.ingredient == ingredient
     and line.amount.top() > 0
-    and is_measurable(line, request.measures)
+    and is_measurable(line, request)
     and is_scaled(line, request.recipe.serves, servings)
     and is_within(line.amount, line.ideal, ingredient.stray)
 }
@@ -94,6 +104,7 @@ pub type Flaw =
   | yield_too_far
   | wrong_kind
   | measure_not_owned
+  | scale_not_owned
   | out_of_range
   | not_the_actual_yield
   | wrongly_stuck
@@ -151,6 +162,10 @@ pub fn checked_line(
       }
 
       kitchen.total_volume(scoops)
+    }
+    :steps(scale, steps) if ingredient.kind is :weight => {
+      if request.scale != some(scale) { fail Flaw.scale_not_owned }
+      scale.weight(steps)
     }
     else => fail Flaw.wrong_kind
   }

@@ -47,3 +47,27 @@ expect propose(4, [items(2), items(48)]) fails :wrong_kind
 expect propose(4, [items(2), scoops(1, "1 cup")]) fails :measure_not_owned
 expect propose(5, [items(each(0, 1, 4)), scoops(20, "1 tbsp")]) fails :out_of_range
 expect propose(5, [items(2), scoops(each(0, 18, 22), "1 tbsp")]) fails :out_of_range
+
+fn steps(count: u64, step: Str) -> Portion {
+  :steps(kitchen.parse_scale(step) else panic("it's a step"), Nat.from_u64(count))
+}
+
+// Checks one ingredient's portion, for a cook who has a tablespoon and this scale, if it's one.
+fn check_line(line: Str, scale: Str, take portion: Portion) -> Line {
+  request = Request {
+    ..pancakes(),
+    recipe: recipe.parse("serves 5\n{line}", Fraction(1, 20)),
+    scale: kitchen.parse_scale(scale),
+  }
+
+  checked_line(request, Fraction(5), request.recipe.ingredients[0], portion)
+}
+
+expect check_line("100 g rice", "5 g", steps(21, "5 g")).amount.equals(Fraction(105_000))
+expect check_line("100 g rice", "5 g", steps(each(0, 18, 22), "5 g")) fails :out_of_range
+expect check_line("100 g rice", each("", "25 g", "5 oz"), steps(20, "5 g")) fails :scale_not_owned
+
+// These come to the right number, but of the wrong thing.
+expect check_line("15 l milk", "5 g", steps(3, "5 g")) fails :wrong_kind
+expect check_line("5000 whole peas", "5 g", steps(1, "5 g")) fails :wrong_kind
+expect check_line("15 g salt", "5 g", scoops(1000, "1 tbsp")) fails :wrong_kind

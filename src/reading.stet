@@ -3,7 +3,7 @@
 part reading_lemmas
 
 import ./fraction { Fraction }
-import ./kitchen { Scoop }
+import ./kitchen { Scale, Scoop }
 
 pub spec data Ratio { top: Int, bottom: Int }
 
@@ -34,6 +34,23 @@ pub spec fn number_in(text: [u8]) -> Ratio? {
 
 pub spec fn says_number(text: [u8], number: Fraction) -> Bool {
   number_in(text) is some(read) and read.is_exactly(number)
+}
+
+// Reads "200" or "26.5".
+pub spec fn decimal_in(text: [u8]) -> Ratio? {
+  (whole, some(places)) = text.cut('.') else return Ratio { top: try whole_in(text), bottom: 1 }
+  with_places(try whole_in(whole), places)
+}
+
+pub spec fn with_places(whole: Int, places: [u8]) -> Ratio? {
+  last = places.last() else return Ratio { top: whole, bottom: 1 }
+  if last < '0' or last > '9' { return none }
+  before = try with_places(whole, places[..places.size - 1])
+  Ratio { top: before.top * 10 + (Int(last) - '0'), bottom: before.bottom * 10 }
+}
+
+pub spec fn says_decimal(text: [u8], number: Fraction) -> Bool {
+  decimal_in(text) is some(read) and read.is_exactly(number)
 }
 
 pub spec fn says_servings(text: [u8], servings: Fraction) -> Bool {
@@ -83,6 +100,31 @@ pub spec fn says_scoop(text: [u8], scoop: Scoop) -> Bool {
 pub spec fn says_scoops(text: [u8], scoops: [Scoop]) -> Bool {
   terms = text.text_parts(", ")
   terms.size == scoops.size and every at, scoop in scoops { says_scoop(terms[at], scoop) }
+}
+
+pub spec fn milligrams_in(unit: [u8]) -> Int? {
+  if unit == "g" { return 1000 }
+  if unit == "oz" { 28_350 } else { none }
+}
+
+// Reads "26.5 oz", as a number and the milligrams in its unit.
+pub spec fn weight_in(text: [u8]) -> (Ratio, Int)? {
+  (number, unit) = text.cut(' ')
+  (try decimal_in(number), try milligrams_in(try unit))
+}
+
+// Says that a text such as "26.5 oz" comes to exactly this many milligrams.
+pub spec fn says_weight(text: [u8], weight: Fraction) -> Bool {
+  weight_in(text) is some((count, milligrams))
+    and Ratio { ..count, top: count.top * milligrams }.is_exactly(weight)
+}
+
+// Says that the text is in the scale's own unit, and is exactly this many of its steps.
+pub spec fn says_steps(text: [u8], scale: Scale, steps: Int) -> Bool {
+  weight_in(text) is some((count, milligrams))
+    and milligrams == scale.unit.size
+    and count.bottom > 0
+    and count.top * scale.step.bottom() == steps * scale.step.top() * count.bottom
 }
 
 // Says that the text's last line is this note.

@@ -14,13 +14,14 @@ pub type Refusal { pub readonly request: Request, pub readonly lines: List<Line?
     if @lines[at] is some(line) { is_sound(line, ingredient, @request, @request.wanted) }
   }
 
-  // **None is plainly blamed in error.** That settles it for an ingredient that won't divide. To
-  // rule out every mix of measures would take a second search.
+  // **None is plainly blamed in error.** That settles it for an ingredient that won't divide, or
+  // that's weighed. To rule out every mix of measures would take a second search.
   claim every at, ingredient in @request.recipe.ingredients {
     if @lines[at] is none { has_no_plain_way(ingredient, @request) }
   }
 
-// Says that no number of whole items, or of scoops of any one measure, is within range.
+// Says that no number of whole items, of scoops of any one measure, or of the scale's steps is
+// within range.
 spec fn has_no_plain_way(ingredient: Ingredient, request: Request) -> Bool {
   opaque
   top = ingredient.amount.top() * request.wanted.top() * request.recipe.serves.bottom()
@@ -31,7 +32,12 @@ spec fn has_no_plain_way(ingredient: Ingredient, request: Request) -> Bool {
       volume_top = measure.count.top() * measure.unit.size
       no_whole_number_within(top * measure.count.bottom(), bottom * volume_top, ingredient.stray)
     }
-    :weight => true
+    :weight => if request.scale is some(scale) {
+      weight_top = scale.step.top() * scale.unit.size
+      no_whole_number_within(top * scale.step.bottom(), bottom * weight_top, ingredient.stray)
+    } else {
+      true
+    }
   }
 }
 
@@ -74,7 +80,8 @@ fn has_plain_way(ingredient: Ingredient, request: Request) -> Bool {
 
       false
     }
-    :weight => false
+    :weight => request.scale is some(scale)
+      and allows_a_whole_number(ingredient.stray, ideal.over(scale.step_weight()))
   }
 }
 

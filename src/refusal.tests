@@ -32,3 +32,17 @@ expect refuse([items(1), scoop("1/2 cup"), none, scoop("1/2 tsp")]) fails :measu
 // Nor can one that's easy to measure be put on it.
 expect refuse([none, scoop("1/2 cup"), none, none]) fails :wrongly_stuck
 expect refuse([items(1), none, none, none]) fails :wrongly_stuck
+
+test "a weight is only stuck if no number of steps will do" {
+  request = Request {
+    recipe: recipe.parse("serves 1\n12 g yeast", Fraction(1, 20)),
+    measures: [],
+    wanted: Fraction(1),
+    nearby: Fraction(0),
+  }
+
+  coarse = Request { ..request, scale: kitchen.parse_scale(each("", "5 g", "1 oz")) }
+  expect Refusal.checked(coarse, [none]).stuck().size == 1
+  fine = Request { ..request, scale: kitchen.parse_scale(each("4 g", "2.5 g", "0.01 oz")) }
+  expect Refusal.checked(fine, [none]) fails :wrongly_stuck
+}

@@ -1,12 +1,14 @@
 // The words that the cook reads.
+import big { Nat }
 import printf
 import unicode
 import ./fraction { Fraction, Positive }
-import ./kitchen { Measure, Scoop, add_up_to }
+import ./kitchen { Scale, Scoop, add_up_to }
 import ./numerals
-import ./plan { Line, Plan, is_measurable }
+import ./plan { Line, Plan, Request, is_measurable }
 import ./reading {
-  ends_with_note, says_number, says_scoop, says_scoops, says_servings, says_volume, whole_in,
+  ends_with_note, says_number, says_scoop, says_scoops, says_servings, says_steps, says_volume,
+  says_weight, whole_in,
 }
 import ./recipe { Ingredient }
 import ./refusal { Refusal }
@@ -49,26 +51,34 @@ fn describe_yield(plan: Plan) -> Text {
 fn rows(plan: Plan) -> List<List<Text>> {
   // Every ingredient has its row, and a cook who follows the row gets the line's amount.
   claim result.size == plan.lines.size
-  claim every at, line in plan.lines { can_follow(result[at], line, plan.request.measures) }
+  claim every at, line in plan.lines { can_follow(result[at], line, plan.request) }
 
   plan.lines.map(line => row(line))
 }
 
 // Says that the cells have the ingredient's name and amount. If it won't divide, that's in digits
-// alone. Otherwise the printed scoops are of these measures, and add up to the printed amount.
-spec fn can_follow(cells: [Text], line: Line, owned: [Measure]) -> Bool {
+// alone. If it's weighed, the cook has a scale that shows just that. Otherwise the printed scoops
+// are of the cook's measures, and add up to the printed amount.
+spec fn can_follow(cells: [Text], line: Line, request: Request) -> Bool {
   match cells {
     [name, count] => name == line.ingredient.name
       and line.ingredient.kind is :whole
       and whole_in(count) is some(items)
       and items * line.amount.bottom() == line.amount.top()
+    [name, weight, "= on the scale"] => name == line.ingredient.name
+      and line.ingredient.kind is :weight
+      and says_weight(weight, line.amount)
+      and request.scale is some(scale)
+      and any steps: Nat {
+        steps.value() > 0 and says_steps(weight, scale, steps.value())
+      }
     [name, volume, how] => name == line.ingredient.name
       and line.ingredient.kind is :volume
       and says_volume(volume, line.amount)
       and how.bytes.strip_prefix("= ") is some(listed)
       and any scoops: List<Scoop> {
         says_scoops(listed, scoops)
-          and (every scoop in scoops { owned.has(scoop.measure) })
+          and (every scoop in scoops { request.measures.has(scoop.measure) })
           and add_up_to(scoops, line.amount)
       }
     else => false
@@ -76,8 +86,8 @@ spec fn can_follow(cells: [Text], line: Line, owned: [Measure]) -> Bool {
 }
 
 fn row(line: Line) -> List<Text> {
-  claim every owned: List<Measure> {
-    if is_measurable(line, owned) and line.amount.top() > 0 { can_follow(result, line, owned) }
+  claim every request: Request {
+    if is_measurable(line, request) and line.amount.top() > 0 { can_follow(result, line, request) }
   }
 
   name = line.ingredient.name
@@ -88,7 +98,14 @@ fn row(line: Line) -> List<Text> {
       describe_scooped(line.amount, scoops),
       "= {describe_scoops(largest_first(scoops))}",
     ]
+    :steps(scale, steps) => [name, describe_weighed(scale, steps), "= on the scale"]
   }
+}
+
+fn describe_weighed(scale: Scale, steps: Nat) -> Text {
+  claim says_steps(result, scale, steps.value())
+
+  "{numerals.exact_decimal(scale.shown(steps))} {scale.unit.name}"
 }
 
 fn describe_scooped(volume: Fraction, scoops: [Scoop]) -> Text {

@@ -96,10 +96,13 @@ class Scooper:
                 if low <= amount <= high:
                     counts = with_more(base.counts, self.sizes.index(self.largest), top_up)
                     strayed = stretch(amount, target)
-                    effort = sum(counts) * strayed**AMOUNT_POWER
+                    effort = self.count_scoops(counts) * strayed**AMOUNT_POWER
                     way = Way(effort, strayed, amount * self.tick, counts)
                     best = min(best, way) if best else way
         return best
+
+    def count_scoops(self, counts):
+        return sum(counts)
 
     def can_measure(self, ideal, stray):
         low, high = whole_range(ideal / self.tick, stray)
@@ -119,6 +122,16 @@ class Scooper:
         return self.tick * max(
             most - (most - base.total) % self.largest for base in self.bases if base.total <= most
         )
+
+
+class Weigher(Scooper):
+    """A scale makes the same amounts as one measure that holds a step, but each in one scoop."""
+
+    def __init__(self, step, ceiling):
+        super().__init__([step], ceiling)
+
+    def count_scoops(self, counts):
+        return 1
 
 
 def whole_range(target, stray):

@@ -4,7 +4,7 @@ from fractions import Fraction
 from typing import NamedTuple
 
 import stet
-from scooping import Scooper, Way, stretch
+from scooping import Scooper, Way, Weigher, stretch
 
 # A batch's effort is that of its ingredients, times its yield's stretch to this power. So missing
 # the servings wanted by 10% has to save about a quarter of the scoops. It's above 1, or a smaller
@@ -62,20 +62,23 @@ class Batch(NamedTuple):
     ways: list[Way]
 
 
-def list_needs(recipe, volumes, most_servings):
-    sizes = {
-        stet.Kind.whole: [Fraction(1)],
-        stet.Kind.volume: [exact(each) for each in volumes],
-        stet.Kind.weight: [],
-    }
+def list_needs(recipe, volumes, step, most_servings):
+    sizes = [exact(each) for each in volumes]
+
+    def scooper_for(kind, ceiling):
+        if kind == stet.Kind.whole:
+            return Scooper([Fraction(1)], ceiling)
+        if kind == stet.Kind.volume:
+            return Scooper(sizes, ceiling) if sizes else None
+        return None if step is None else Weigher(exact(step), ceiling)
+
     needs = []
     for each in recipe.ingredients:
         per_serving, stray = exact(each.amount) / exact(recipe.serves), exact(each.stray)
 
         # Each has its own ceiling, so that rounding the salt doesn't list every way to scoop flour.
         ceiling = per_serving * most_servings * (1 + stray)
-        scooper = Scooper(sizes[each.kind], ceiling) if sizes[each.kind] else None
-        needs.append(Need(each, per_serving, stray, scooper))
+        needs.append(Need(each, per_serving, stray, scooper_for(each.kind, ceiling)))
     return needs
 
 
@@ -124,27 +127,29 @@ def try_batch(needs, servings, wanted, nearby):
     return Batch(effort, abs(servings - wanted), servings, ways)
 
 
-def portion(need, way, measures):
+def portion(need, way, request):
     if need.ingredient.kind == stet.Kind.whole:
         return stet.Portion.items(way.counts[0])
+    if need.ingredient.kind == stet.Kind.weight:
+        return stet.Portion.steps(request.scale, way.counts[0])
     return stet.Portion.scoops(
-        [stet.Scoop(measure, times) for measure, times in zip(measures, way.counts) if times]
+        [stet.Scoop(measure, times) for measure, times in zip(request.measures, way.counts) if times]
     )
 
 
-def refusal(needs, wanted, measures):
+def refusal(needs, wanted, request):
     """Shows how to measure each ingredient for the servings wanted, with None for a stuck one."""
     ways = [need.handiest(wanted) for need in needs]
     return stet.Answer.stuck(
-        [portion(need, way, measures) if way else None for need, way in zip(needs, ways)]
+        [portion(need, way, request) if way else None for need, way in zip(needs, ways)]
     )
 
 
-def best_batch(request, volumes):
+def best_batch(request, volumes, step):
     wanted, nearby = exact(request.wanted), exact(request.nearby)
-    needs = list_needs(request.recipe, volumes, wanted * (1 + nearby))
+    needs = list_needs(request.recipe, volumes, step, wanted * (1 + nearby))
     if any(need.scooper is None for need in needs):
-        return refusal(needs, wanted, request.measures)
+        return refusal(needs, wanted, request)
 
     def is_nearby(servings):
         return abs(servings - wanted) <= wanted * nearby
@@ -157,8 +162,8 @@ def best_batch(request, volumes):
     batches = [try_batch(needs, size, wanted, nearby) for size in sizes if is_nearby(size)]
     best = min(filter(None, batches), default=None)
     if best is None:
-        return refusal(needs, wanted, request.measures)
+        return refusal(needs, wanted, request)
 
     servings = stet.Fraction(best.servings.numerator, best.servings.denominator)
-    portions = [portion(need, way, request.measures) for need, way in zip(needs, best.ways)]
+    portions = [portion(need, way, request) for need, way in zip(needs, best.ways)]
     return stet.Answer.found(stet.Proposal(servings, portions))

@@ -8,8 +8,9 @@ import ./refusal { Refusal }
 pub type Answer = found(Proposal) | stuck(List<Portion?>)
 
 pub port Search {
-  // `volumes` has the millilitres that each of the request's measures holds.
-  best_batch(request: Request, volumes: [Fraction]) readonly within forever
+  // `volumes` has the millilitres that each of the request's measures holds, and `step` has the
+  // milligrams in one step of its scale.
+  best_batch(request: Request, volumes: [Fraction], step: Fraction?) readonly within forever
     -> ok(Answer) | failed(glue.LibraryError)
 }
 
@@ -18,7 +19,7 @@ pub fn find_plan(request: Request) -> Plan {
   claim if fails Refusal(refused) { refused.request == request }
 
   volumes = request.measures.map(measure => measure.volume())
-  match Search.best_batch(request, volumes) {
+  match Search.best_batch(request, volumes, request.scale.map(scale => scale.step_weight())) {
     :ok(:found(proposal)) => Plan.checked(request, proposal)
     :ok(:stuck(portions)) => fail Refusal.checked(request, portions)
     :failed(error) => fail error

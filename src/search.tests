@@ -23,6 +23,7 @@ fn describe(line: Line) -> Text {
   match line.portion {
     :items(count) => "{count}"
     :scoops(scoops) => scoops.map(scoop => "{scoop.times}x{scoop.measure.label()}").join(" ")
+    :steps(_, steps) => "{steps} steps"
   }
 }
 
@@ -109,6 +110,27 @@ test "a real yield that isn't nearby is given as the nearest that is" {
 
 test "an exact batch beats a slightly nearer one in which everything strays" {
   expect yield_of(pancakes, 7) == "9" and yield_of(pancakes, 15) == "18"
+}
+
+fn with_scale(request: Request, step: Str) -> Request {
+  Request { ..request, scale: kitchen.parse_scale(step) }
+}
+
+fn weigh_out(line: Str, step: Str, measures: Str = usual) -> Text {
+  describe(find_plan(with_scale(ask("serves 1\n{line}", 1, measures), step)).lines[0])
+}
+
+test "a weight takes the steps in range that are nearest by ratio, however many they are" {
+  expect weigh_out("1000 kg flour +-50%", "0.001 g") == "1000000000 steps"
+  expect weigh_out("14.5 g salt +-50%", "10 g") == "2 steps"
+  expect weigh_out("14.5 g salt +-35%", "10 g") == "1 steps"
+  expect weigh_out("6 g salt +-99%", "10 g") == "1 steps"
+}
+
+test "the batch moves up or down to suit the scale's steps" {
+  request = with_scale(ask("serves 7\n30 g yeast", 3, "", 35), "5 g")
+  expect numerals.mixed(find_plan(request).servings) == "3 1/2"
+  expect numerals.mixed(find_plan(Request { ..request, wanted: Fraction(5) }).servings) == "4 2/3"
 }
 
 fn winner(text: Str, wanted: u64, measures: Str) -> Text {
