@@ -81,7 +81,7 @@ fn double(text: Str, measures: Str = "1 cup, 1 tbsp") -> u8 {
   main()
 }
 
-test "a second amount on a line is refused, with what to do about it" {
+test "a second amount that isn't a weight or a volume is refused, with what to do about it" {
   text = """
     serves 2
     1 cup (120 g) flour
@@ -89,7 +89,7 @@ test "a second amount on a line is refused, with what to do about it" {
     2 whole eggs plus 1 yolk
     """
   expect double(text, "1 cup") == 2
-  expect complained("line 2: the name has an amount in it, which wouldn't be scaled")
+  expect complained("line 3: the name has an amount in it, which wouldn't be scaled")
   expect complained("take it out, give it a line of its own, or write a size with a hyphen")
 }
 
@@ -369,7 +369,8 @@ test "either measures or a scale has to be given" {
 }
 
 test "a weight is printed in the scale's unit, as a decimal" {
-  text = "serves 4\n1 lb + 4 oz ground beef\n0.5 kg tomatoes\n3 ounces cheese\n2 whole onions\n"
+  text =
+    "serves 4\n1 lb + 4 oz ground beef\n0.5 kg tomatoes\n3 ounces (85 g) cheese\n2 whole onions\n"
   expect scale(text, ["--serves", "6", "--scale", "0.1 oz"]) == 0
   expect Stdout.out == """
     Makes 6 servings (1 1/2 × the recipe)
@@ -406,4 +407,90 @@ test "a scale can't measure a volume, or less than a step" {
   text = "serves 2\n1 cup milk\n1 g saffron +-99%\n50 g rice\n"
   expect scale(text, ["--serves", "4", "--scale", "5 g"]) == 1
   expect complained("enough:\n- milk: 2 cups (5% allowed)\n- saffron: 2 g (99% allowed)\nLet")
+}
+
+const spoons = "--measures=1 cup, 1/2 cup, 1/3 cup, 1/4 cup, 1 tbsp, 1 tsp, 1/2 tsp, 1/4 tsp"
+
+test "each ingredient is weighed or scooped, whichever is handier" {
+  text = """
+    serves 24
+    2 1/4 cups (270 g) flour
+    225g butter
+    2/3 cup sugar
+    2 whole eggs
+    1 tsp (6 g) salt
+    2/3 cup (120 g) chocolate chips
+    """
+  expect scale(text, ["--serves", "36", spoons, "--scale", "5 g"]) == 0
+  expect Stdout.out == """
+    Makes 36 servings (1 1/2 × the recipe)
+
+    flour            405 g      = on the scale
+    butter           340 g      = on the scale
+    sugar            1 cup      = 1 × 1 cup
+    eggs             3
+    salt             1 1/2 tsp  = 1 × 1 tsp, 1 × 1/2 tsp
+    chocolate chips  180 g      = on the scale
+
+    Compromises:
+    - butter: about 0.7% more than this batch calls for (5% allowed).
+
+    """
+}
+
+test "without a scale, a line's volume is scooped" {
+  text = """
+    serves 8
+    240 g (2 cups) gram flour
+    1/2 cup (113 g) butter
+    120 ml milk
+    1 cup (250 ml) cream
+    1 whole pound cake
+    """
+  expect scale(text, ["--serves", "16", spoons]) == 0
+  expect Stdout.out == """
+    Makes 16 servings (2 × the recipe)
+
+    gram flour  4 cups  = 4 × 1 cup
+    butter      1 cup   = 1 × 1 cup
+    milk        1 cup   = 1 × 1 cup
+    cream       2 cups  = 2 × 1 cup
+    pound cake  2
+
+    No compromises.
+
+    """
+}
+
+test "the batch moves to suit the scale" {
+  text = "serves 4\n400 g flour\n10 g yeast\n1 cup (240 g) water\n"
+  expect scale(text, ["--serves", "5", "--measures", "1 cup", "--scale", "5 g"]) == 0
+  expect Stdout.out == """
+    Makes 6 servings (1 1/2 × the recipe)
+
+    flour  600 g  = on the scale
+    yeast  15 g   = on the scale
+    water  360 g  = on the scale
+
+    Compromises:
+    - The yield is 20% more than the 5 servings wanted.
+
+    """
+}
+
+test "a note and an own yield come from the amount of the kind that's used" {
+  text = "serves 4\n1 cup (100 g) rice +-15%\n"
+  expect scale(text, ["--serves", "9", "--scale", "100 g", "--nearby", "0%"]) == 0
+  expect Stdout.out.contains("- rice: about 11.1% less") and Stdout.out.contains("at most 8 serv")
+}
+
+test "two volumes that disagree are bad input" {
+  text = "serves 2\n1 cup (240 ml) water\n1 cup (100 ml) milk\n"
+  expect scale(text, ["--serves", "4", "--measures", "1 cup", "--scale", "1 g"]) == 2
+  expect complained("line 3: the amount in parentheses is more than 15% away from the first")
+}
+
+test "a refusal gives the first of a line's two amounts" {
+  expect double("serves 2\n6 g (1 tsp) salt\n1 tsp (4 g) sugar\n", "1 cup") == 1
+  expect complained("- salt: 12 g (5% allowed)\n- sugar: 2 tsp (5% allowed)\n")
 }

@@ -3,7 +3,8 @@
 import big { Nat }
 import ./fraction { Fraction, Positive }
 import ./kitchen { Measure, Scale, Scoop, add_up_to }
-import ./recipe { Ingredient, Recipe }
+import ./recipe { Ingredient, Quantity, Recipe }
+import ./units { Kind }
 import ./tolerance { Tolerance, allows, is_within }
 
 // What the cook asks for. `nearby` is how far the yield may be from the servings wanted.
@@ -17,11 +18,26 @@ pub data Request {
 
 pub type Portion = items(Nat) | scoops(List<Scoop>) | steps(Scale, Nat)
 
+fn Portion.kind(self) -> Kind {
+  match self {
+    :items(_) => :whole
+    :scoops(_) => :volume
+    :steps(_, _) => :weight
+  }
+}
+
 // A batch that hasn't been checked yet, with a portion for each ingredient, in the recipe's order.
 pub data Proposal { servings: Positive, portions: List<Portion> }
 
-// `amount` is what the portion comes to, and `ideal` is what exact scaling would give.
-pub data Line { ingredient: Ingredient, portion: Portion, amount: Fraction, ideal: Fraction }
+// `written` is the recipe's quantity of the kind that the portion measures. `amount` is what the
+// portion comes to, and `ideal` is what exact scaling would give.
+pub data Line {
+  ingredient: Ingredient,
+  written: Quantity,
+  portion: Portion,
+  amount: Fraction,
+  ideal: Fraction,
+}
 
 pub type Plan {
   pub readonly request: Request,
@@ -35,6 +51,10 @@ pub type Plan {
 
   // **Whole eggs, and the cook's own measures and scale.**
   claim every line in @lines { is_measurable(line, @request) }
+
+  // **No guessed densities.** What's weighed is scaled from a weight on the ingredient's own line,
+  // and what's scooped from a volume there.
+  claim every line in @lines { line.ingredient.quantities.has(line.written) }
 
   // **In range.** Each amount is near enough to its share of the batch that's really made.
   claim every line in @lines { is_scaled(line, @request.recipe.serves, @servings) }
@@ -64,13 +84,13 @@ spec fn is_at_edge(servings: Fraction, request: Request) -> Bool {
 // of scoops of the cook's measures, or a whole number of steps on the cook's scale.
 pub spec fn is_measurable(line: Line, request: Request) -> Bool {
   match line.portion {
-    :items(count) => line.ingredient.kind is :whole
+    :items(count) => line.written.kind is :whole
       and line.amount.top() == count.value()
       and line.amount.bottom() == 1
-    :scoops(scoops) => line.ingredient.kind is :volume
+    :scoops(scoops) => line.written.kind is :volume
       and (every scoop in scoops { request.measures.has(scoop.measure) })
       and add_up_to(scoops, line.amount)
-    :steps(scale, steps) => line.ingredient.kind is :weight
+    :steps(scale, steps) => line.written.kind is :weight
       and request.scale == some(scale)
       and line.amount.top() == steps.value() * scale.step.top() * scale.unit.size
       and line.amount.bottom() == scale.step.bottom()
@@ -79,7 +99,7 @@ pub spec fn is_measurable(line: Line, request: Request) -> Bool {
 
 // Says that the line's ideal is the recipe's amount × servings / serves.
 spec fn is_scaled(line: Line, serves: Positive, servings: Positive) -> Bool {
-  written = line.ingredient.amount
+  written = line.written.amount
   line.ideal.top() == written.top() * servings.top() * serves.bottom()
     and line.ideal.bottom() == written.bottom() * servings.bottom() * serves.top()
 }
@@ -92,6 +112,7 @@ pub spec fn is_sound(
   servings: Positive,
 ) -> Bool {
   line.ingredient == ingredient
+    and ingredient.quantities.has(line.written)
     and line.amount.top() > 0
     and is_measurable(line, request)
     and is_scaled(line, request.recipe.serves, servings)
@@ -154,23 +175,24 @@ pub fn checked_line(
 ) -> Line {
   claim if succeeds { is_sound(result, ingredient, request, servings) }
 
+  written = ingredient.quantities.first_where(quantity => quantity.kind == portion.kind())
+    else fail Flaw.wrong_kind
   amount = match portion {
-    :items(count) if ingredient.kind is :whole => Fraction.whole(count)
-    :scoops(scoops) if ingredient.kind is :volume => {
+    :items(count) => Fraction.whole(count)
+    :scoops(scoops) => {
       if not scoops.all(scoop => request.measures.has(scoop.measure)) {
         fail Flaw.measure_not_owned
       }
 
       kitchen.total_volume(scoops)
     }
-    :steps(scale, steps) if ingredient.kind is :weight => {
+    :steps(scale, steps) => {
       if request.scale != some(scale) { fail Flaw.scale_not_owned }
       scale.weight(steps)
     }
-    else => fail Flaw.wrong_kind
   }
 
-  ideal = ingredient.amount.times(servings).over(request.recipe.serves)
+  ideal = written.amount.times(servings).over(request.recipe.serves)
   if not allows(ingredient.stray, amount, ideal) { fail Flaw.out_of_range }
-  Line { ingredient, portion, amount, ideal }
+  Line { ingredient, written, portion, amount, ideal }
 }

@@ -71,3 +71,10 @@ expect check_line("100 g rice", each("", "25 g", "5 oz"), steps(20, "5 g")) fail
 expect check_line("15 l milk", "5 g", steps(3, "5 g")) fails :wrong_kind
 expect check_line("5000 whole peas", "5 g", steps(1, "5 g")) fails :wrong_kind
 expect check_line("15 g salt", "5 g", scoops(1000, "1 tbsp")) fails :wrong_kind
+
+test "a portion is judged by the line's amount of its own kind" {
+  line = each("2 tbsp (20 g) oil", "20 g (2 tbsp) oil")
+  expect check_line(line, "5 g", steps(4, "5 g")).ideal.equals(Fraction(20_000))
+  expect check_line(line, "5 g", scoops(2, "1 tbsp")).ideal.equals(Fraction(30))
+  expect check_line(line, "5 g", steps(6, "5 g")) fails :out_of_range
+}

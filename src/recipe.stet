@@ -6,9 +6,14 @@ import ./numerals
 import ./tolerance { Tolerance }
 import ./units { Kind, Unit }
 
-// The amount counts items, millilitres or milligrams, by its kind. `unit` is the one that its line
-// begins with, unless it's whole.
-pub data Ingredient { name: Name, kind: Kind, amount: Positive, unit: Unit?, stray: Tolerance }
+// The amount counts items, millilitres or milligrams, by its kind.
+pub data Quantity { kind: Kind, amount: Positive }
+
+// A line gives one quantity, or else a weight and a volume in either order.
+pub type Quantities = List<Quantity> where it.size > 0
+
+// `unit` is the one that the line begins with, unless the ingredient is whole.
+pub data Ingredient { name: Name, quantities: Quantities, unit: Unit?, stray: Tolerance }
 
 pub data Recipe { title: Text?, serves: Positive, ingredients: List<Ingredient> }
 
@@ -23,6 +28,7 @@ pub table Mistake  | message: Str {
   no_unit          | "expected {unit_names}, as in \"1 cup milk\" or \"2 whole eggs\""
   bad_amount       | "expected an amount above 0, such as 2, 0.5 or 1 1/2"
   mixed_sum        | "a weight and a volume can't be added together"
+  amounts_disagree | "the amount in parentheses is more than 15% away from the first"
   no_name          | "the ingredient has no name"
   amount_in_name   | "the name has an amount in it, which wouldn't be scaled: {amount_advice}"
   bad_stray        | "expected a percentage below 100%, as in \"+-5%\""
@@ -86,36 +92,81 @@ fn parse_positive(words: [Text]) -> Positive? { numerals.parse_positive(words.jo
 fn parse_ingredient(line: Str, default_stray: Tolerance) -> Ingredient {
   marked = line.replace("+/-", "±").replace("+-", "±")
   (description, percent) = marked.cut_text("±")
-  words = split_words(description)
-  (kind, amount, unit, name_start) = parse_amount(words)
-  name = parse_name(words[name_start..])
+  (quantities, unit, name) = parse_description(description)
 
   if percent is some(written) {
     stray = tolerance.parse(unicode.trim(written)) else fail Mistake.bad_stray
-    return Ingredient { name, kind, amount, unit, stray }
+    return Ingredient { name, quantities, unit, stray }
   }
 
   // In "1 cup flour 2%", the cook probably meant a tolerance, and wouldn't expect the default.
   if name.ends_with("%") { fail Mistake.unmarked_percent }
-  Ingredient { name, kind, amount, unit, stray: default_stray }
+  Ingredient { name, quantities, unit, stray: default_stray }
+}
+
+// Reads a line up to its tolerance, and also returns the unit that it begins with.
+fn parse_description(text: Str) -> (Quantities, Unit?, Name) {
+  if split_two_amounts(text) is some((first, second, rest)) {
+    return (
+      reconcile(first.quantity(), second.quantity()),
+      first.unit,
+      parse_name(split_words(rest)),
+    )
+  }
+
+  words = split_words(text)
+  (quantity, unit, name_start) = parse_amount(words)
+  ([quantity], unit, parse_name(words[name_start..]))
+}
+
+// Splits "1 cup (120 g) flour" into its two amounts and the rest.
+fn split_two_amounts(text: Str) -> (Sum, Sum, Str)? {
+  (before, opened) = text.cut('(')
+  (inside, after) = (try opened).cut(')')
+  (try parse_lone_sum(before), try parse_lone_sum(inside), try after)
+}
+
+fn parse_lone_sum(text: Str) -> Sum? {
+  words = split_words(text)
+  sum = try parse_sum(words)
+  if sum.word_count == words.size { sum } else { none }
+}
+
+// Returns the quantities that count, out of a line's two.
+fn reconcile(first: Quantity, second: Quantity) -> Quantities {
+  claim fails
+    == (first.kind == second.kind
+      and not tolerance.is_within(second.amount, first.amount, Fraction(15, 100)))
+  claim if succeeds {
+    result == if first.kind == second.kind { [first] } else { [first, second] }
+  }
+
+  if first.kind != second.kind { return [first, second] }
+  if not tolerance.allows(Fraction(15, 100), second.amount, first.amount) {
+    fail Mistake.amounts_disagree
+  }
+
+  [first]
 }
 
 // Reads "2 whole", "250ml" or "1 cup + 2 tbsp". It also returns the first unit, and how many words
 // the amount took.
-fn parse_amount(words: [Text]) -> (Kind, Positive, Unit?, Size) {
+fn parse_amount(words: [Text]) -> (Quantity, Unit?, Size) {
   unit_at = words.find_where(word => ends_term(word) or word.lower_ascii() == "whole")
     else fail Mistake.no_unit
   if not ends_term(words[unit_at]) {
     count = parse_positive(words[..unit_at]) else fail Mistake.bad_amount
-    return (:whole, count, none, unit_at + 1)
+    return (Quantity { kind: :whole, amount: count }, none, unit_at + 1)
   }
 
   sum = parse_sum(words) else fail Mistake.bad_amount
-  (sum.unit.kind, sum.amount, sum.unit, sum.word_count)
+  (sum.quantity(), sum.unit, sum.word_count)
 }
 
 // One term, such as "1 1/2 cups", or several that are added up. `unit` is that of the first.
 type Sum { amount: Positive, unit: Unit, word_count: Size }
+
+fn Sum.quantity(self) -> Quantity { Quantity { kind: @unit.kind, amount: @amount } }
 
 fn parse_sum(words: [Text]) -> Sum? {
   var sum = try parse_term(words)

@@ -3,8 +3,8 @@ fn read(text: Str) -> Recipe { parse(text, Fraction(1, 20)) }
 // Reads one ingredient, and writes its fields back.
 fn fields(line: Str) -> Text {
   ingredient = read("serves 1\n{line}").ingredients[0]
-  amount = numerals.mixed(ingredient.amount)
-  "{ingredient.name}|{ingredient.kind}|{amount}|{tolerance.percent(ingredient.stray)}"
+  amounts = ingredient.quantities.map(each => "{each.kind}|{numerals.mixed(each.amount)}")
+  "{ingredient.name}|{amounts.join("|")}|{tolerance.percent(ingredient.stray)}"
 }
 
 test "a whole recipe is read" {
@@ -65,6 +65,42 @@ test "a weight and a volume can't be added" {
   expect fields("{amount} flour") fails :bad_line(2, :mixed_sum)
 }
 
+test "a weight and a volume are both kept, and neither is part of the name" {
+  amounts = each("1 cup (120 g)", "1 cup(120g)", "8 tbsp + 120ml (\u{a0}0.1 kg + 20 g )")
+  expect fields("{amounts} flour (sifted) +-2%") == "flour (sifted)|volume|240|weight|120000|2%"
+  expect fields("120g (1 cup) gram flour") == "gram flour|weight|120000|volume|240|5%"
+}
+
+test "of two of a kind the first counts, and the second has to be within 15% of it" {
+  expect fields("1 cup ({each("204", "250", "276")} ml) milk") == "milk|volume|240|5%"
+  expect fields("1 cup ({each("203.9", "276.1")} ml) milk") fails :bad_line(2, :amounts_disagree)
+  expect fields("3 oz (85 g) cheese") == "cheese|weight|85050|5%"
+  expect fields("1 lb (1 kg) beef") fails :bad_line(2, :amounts_disagree)
+}
+
+test "any other amount in parentheses is refused" {
+  line = each(
+    "1 cup (2 sticks) butter",
+    "2 whole (100 g) eggs",
+    "100 g (2 whole) eggs",
+    "1 cup flour (120 g)",
+    "1 cup (about 120 g) flour",
+    "1 cup (120 g sifted) flour",
+    "1 cup (0 g) flour",
+    "1 cup (120 g flour",
+    "1 cup (120 g) (4 oz) flour",
+    "1 cup (120 g) + 2 tbsp flour",
+  )
+  expect fields(line) fails :bad_line(2, :amount_in_name)
+  expect fields("1 cup (100 g + 1 tbsp) flour") fails :bad_line(2, :mixed_sum)
+  expect fields("1 cup (120 g)") fails :bad_line(2, :no_name)
+}
+
+test "parentheses that hold no amount stay in the name" {
+  name = each("(packed) sugar", "(14-oz) can", "(2%) milk", "(gram) flour")
+  expect fields("1 cup {name}") == "{name}|volume|240|5%"
+}
+
 test "only a cup or a spoon is out of place in a name" {
   expect fields("1 cup gram flour") == "gram flour|volume|240|5%"
   expect fields("1 whole pound cake") == "pound cake|whole|1|5%"
@@ -99,6 +135,8 @@ table Word | text: Str {
   cup      | "cup"
   grams    | "5g"
   pound    | "lb"
+  open     | "("
+  close    | ")"
   whole    | "whole"
   plus     | "+"
   flour    | "flour"

@@ -1,8 +1,8 @@
 // A request that no nearby batch meets, and the ingredients in the way. The search has to show how
 // it would measure each of the others, so that its list can be checked here.
 import ./plan { Flaw, Line, Portion, Request, is_sound }
-import ./recipe { Ingredient }
-import ./tolerance { allows_a_whole_number, no_whole_number_within }
+import ./recipe { Ingredient, Quantity }
+import ./tolerance { Tolerance, allows_a_whole_number, no_whole_number_within }
 
 // `lines` has each ingredient's line for the servings wanted, or none if it's stuck.
 pub type Refusal { pub readonly request: Request, pub readonly lines: List<Line?> }
@@ -20,21 +20,26 @@ pub type Refusal { pub readonly request: Request, pub readonly lines: List<Line?
     if @lines[at] is none { has_no_plain_way(ingredient, @request) }
   }
 
-// Says that no number of whole items, of scoops of any one measure, or of the scale's steps is
-// within range.
 spec fn has_no_plain_way(ingredient: Ingredient, request: Request) -> Bool {
   opaque
-  top = ingredient.amount.top() * request.wanted.top() * request.recipe.serves.bottom()
-  bottom = ingredient.amount.bottom() * request.wanted.bottom() * request.recipe.serves.top()
-  match ingredient.kind {
-    :whole => no_whole_number_within(top, bottom, ingredient.stray)
+  every quantity in ingredient.quantities { is_out_of_reach(quantity, ingredient.stray, request) }
+}
+
+// Says that no number of whole items, of scoops of any one measure, or of the scale's steps is
+// within range.
+spec fn is_out_of_reach(quantity: Quantity, stray: Tolerance, request: Request) -> Bool {
+  opaque
+  top = quantity.amount.top() * request.wanted.top() * request.recipe.serves.bottom()
+  bottom = quantity.amount.bottom() * request.wanted.bottom() * request.recipe.serves.top()
+  match quantity.kind {
+    :whole => no_whole_number_within(top, bottom, stray)
     :volume => every measure in request.measures {
       volume_top = measure.count.top() * measure.unit.size
-      no_whole_number_within(top * measure.count.bottom(), bottom * volume_top, ingredient.stray)
+      no_whole_number_within(top * measure.count.bottom(), bottom * volume_top, stray)
     }
     :weight => if request.scale is some(scale) {
       weight_top = scale.step.top() * scale.unit.size
-      no_whole_number_within(top * scale.step.bottom(), bottom * weight_top, ingredient.stray)
+      no_whole_number_within(top * scale.step.bottom(), bottom * weight_top, stray)
     } else {
       true
     }
@@ -70,18 +75,24 @@ pub fn Refusal.checked(request: Request, portions: [Portion?]) -> Refusal {
 fn has_plain_way(ingredient: Ingredient, request: Request) -> Bool {
   claim result == not has_no_plain_way(ingredient, request)
 
-  ideal = ingredient.amount.times(request.wanted).over(request.recipe.serves)
-  match ingredient.kind {
-    :whole => allows_a_whole_number(ingredient.stray, ideal)
+  ingredient.quantities.any(quantity => is_in_reach(quantity, ingredient.stray, request))
+}
+
+fn is_in_reach(quantity: Quantity, stray: Tolerance, request: Request) -> Bool {
+  claim result == not is_out_of_reach(quantity, stray, request)
+
+  ideal = quantity.amount.times(request.wanted).over(request.recipe.serves)
+  match quantity.kind {
+    :whole => allows_a_whole_number(stray, ideal)
     :volume => {
       for measure in request.measures {
-        if allows_a_whole_number(ingredient.stray, ideal.over(measure.volume())) { return true }
+        if allows_a_whole_number(stray, ideal.over(measure.volume())) { return true }
       }
 
       false
     }
-    :weight => request.scale is some(scale)
-      and allows_a_whole_number(ingredient.stray, ideal.over(scale.step_weight()))
+    :weight =>
+      request.scale is some(scale) and allows_a_whole_number(stray, ideal.over(scale.step_weight()))
   }
 }
 

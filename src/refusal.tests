@@ -46,3 +46,7 @@ test "a weight is only stuck if no number of steps will do" {
   fine = Request { ..request, scale: kitchen.parse_scale(each("4 g", "2.5 g", "0.01 oz")) }
   expect Refusal.checked(fine, [none]) fails :wrongly_stuck
 }
+
+// Without a scale, it's the volume that counts, wherever it is on the line.
+expect refuse([items(1), scoop("1/2 cup"), none], "120 g (1 cup) flour") fails :wrongly_stuck
+expect refuse([items(1), scoop("1/2 cup"), none], "240 g (1/3 cup) honey") == ["honey"]

@@ -62,18 +62,18 @@ fn rows(plan: Plan) -> List<List<Text>> {
 spec fn can_follow(cells: [Text], line: Line, request: Request) -> Bool {
   match cells {
     [name, count] => name == line.ingredient.name
-      and line.ingredient.kind is :whole
+      and line.written.kind is :whole
       and whole_in(count) is some(items)
       and items * line.amount.bottom() == line.amount.top()
     [name, weight, "= on the scale"] => name == line.ingredient.name
-      and line.ingredient.kind is :weight
+      and line.written.kind is :weight
       and says_weight(weight, line.amount)
       and request.scale is some(scale)
       and any steps: Nat {
         steps.value() > 0 and says_steps(weight, scale, steps.value())
       }
     [name, volume, how] => name == line.ingredient.name
-      and line.ingredient.kind is :volume
+      and line.written.kind is :volume
       and says_volume(volume, line.amount)
       and how.bytes.strip_prefix("= ") is some(listed)
       and any scoops: List<Scoop> {
@@ -203,7 +203,7 @@ fn describe_compromises(plan: Plan) -> Text {
 // It's below 0 if the line's amount is short of what the recipe calls for at these servings, above
 // 0 if it's over, and 0 if it's exact.
 spec fn surplus(plan: Plan, line: Line, servings: Fraction) -> Int {
-  written = line.ingredient.amount
+  written = line.written.amount
   serves = plan.request.recipe.serves
   line.amount.top() * serves.top() * written.bottom() * servings.bottom()
     - line.amount.bottom() * serves.bottom() * written.top() * servings.top()
@@ -301,7 +301,7 @@ fn own_yield(plan: Plan, line: Line) -> Fraction {
       == result.top() * servings.bottom() - servings.top() * result.bottom()
   }
 
-  line.amount.times(plan.request.recipe.serves).over(line.ingredient.amount)
+  line.amount.times(plan.request.recipe.serves).over(line.written.amount)
 }
 
 spec fn differ(a: Fraction, b: Fraction) -> Bool { a.top() * b.bottom() != b.top() * a.bottom() }
@@ -344,7 +344,7 @@ pub fn describe_refusal(refused: Refusal) -> Text {
   var text = "no batch within {tolerance.percent(request.nearby)} of {wanted} works.\n"
   text.add("For {wanted}, these can't be measured closely enough:\n")
   for ingredient in refused.stuck() {
-    ideal = ingredient.amount.times(request.wanted).over(request.recipe.serves)
+    ideal = ingredient.quantities[0].amount.times(request.wanted).over(request.recipe.serves)
     name = printf.replace_control_chars(ingredient.name)
     allowed = tolerance.percent(ingredient.stray)
     text.add("- {name}: {describe_as_written(ingredient, ideal)} ({allowed} allowed)\n")

@@ -25,32 +25,65 @@ def clamp(number, low, high):
     return max(low, min(number, high))
 
 
-class Need(NamedTuple):
-    """An ingredient, and the means to measure it."""
+class Method(NamedTuple):
+    """One of an ingredient's quantities, and the means to count, scoop or weigh it."""
 
-    ingredient: stet.Ingredient
+    kind: stet.Kind
     per_serving: Fraction
     stray: Fraction
-    scooper: Scooper | None  # It's None if the cook has nothing to measure this with.
+    scooper: Scooper
 
     def handiest(self, servings):
-        if self.scooper is None:
-            return None
         return self.scooper.handiest(self.per_serving * servings, self.stray)
 
-    def raise_to_fit(self, servings):
-        """Returns the fewest servings, from these up, for which this can be measured."""
-        if self.scooper.can_measure(self.per_serving * servings, self.stray):
-            return servings
+    def fits(self, servings):
+        return self.scooper.can_measure(self.per_serving * servings, self.stray)
+
+    def next_above(self, servings):
+        """Given servings that don't fit, returns the fewest above them that do."""
         amount = self.scooper.round_up(self.per_serving * servings * (1 - self.stray))
         return amount / (self.per_serving * (1 + self.stray))
 
-    def lower_to_fit(self, servings):
-        """Returns the most servings, from these down, for which this can be measured, or 0."""
-        if self.scooper.can_measure(self.per_serving * servings, self.stray):
-            return servings
+    def next_below(self, servings):
+        """Given servings that don't fit, returns the most below them that do, or 0."""
         amount = self.scooper.round_down(self.per_serving * servings * (1 + self.stray))
         return amount / (self.per_serving * (1 - self.stray))
+
+
+class Choice(NamedTuple):
+    """How an ingredient is measured in a batch."""
+
+    method: Method
+    way: Way
+
+
+class Need(NamedTuple):
+    """An ingredient, as the methods that the cook has for it. Weighing comes first, to win ties."""
+
+    methods: list[Method]
+
+    def handiest(self, servings):
+        best = None
+        for method in self.methods:
+            way = method.handiest(servings)
+            if way and (best is None or way.effort < best.way.effort):
+                best = Choice(method, way)
+        return best
+
+    def fits(self, servings):
+        return any(method.fits(servings) for method in self.methods)
+
+    def raise_to_fit(self, servings):
+        """Returns the fewest servings, from these up, for which this can be measured."""
+        if self.fits(servings):
+            return servings
+        return min(method.next_above(servings) for method in self.methods)
+
+    def lower_to_fit(self, servings):
+        """Returns the most servings, from these down, for which this can be measured, or 0."""
+        if self.fits(servings):
+            return servings
+        return max(method.next_below(servings) for method in self.methods)
 
 
 class Batch(NamedTuple):
@@ -59,34 +92,39 @@ class Batch(NamedTuple):
     effort: Fraction
     distance: Fraction  # In servings, as --nearby and the yield's note measure it.
     servings: Fraction
-    ways: list[Way]
+    choices: list[Choice]
 
 
 def list_needs(recipe, volumes, step, most_servings):
     sizes = [exact(each) for each in volumes]
 
     def scooper_for(kind, ceiling):
+        """Returns None if the cook has nothing to measure this kind with."""
         if kind == stet.Kind.whole:
             return Scooper([Fraction(1)], ceiling)
         if kind == stet.Kind.volume:
             return Scooper(sizes, ceiling) if sizes else None
         return None if step is None else Weigher(exact(step), ceiling)
 
-    needs = []
-    for each in recipe.ingredients:
-        per_serving, stray = exact(each.amount) / exact(recipe.serves), exact(each.stray)
+    def methods_for(ingredient):
+        stray = exact(ingredient.stray)
+        weight_first = sorted(ingredient.quantities, key=lambda each: each.kind != stet.Kind.weight)
+        for quantity in weight_first:
+            per_serving = exact(quantity.amount) / exact(recipe.serves)
 
-        # Each has its own ceiling, so that rounding the salt doesn't list every way to scoop flour.
-        ceiling = per_serving * most_servings * (1 + stray)
-        needs.append(Need(each, per_serving, stray, scooper_for(each.kind, ceiling)))
-    return needs
+            # Each has its own ceiling, so that rounding salt doesn't list every way to scoop flour.
+            if scooper := scooper_for(quantity.kind, per_serving * most_servings * (1 + stray)):
+                yield Method(quantity.kind, per_serving, stray, scooper)
+
+    return [Need(list(methods_for(each))) for each in recipe.ingredients]
 
 
 def round_sizes(serves, needs, wanted):
     """Yields the two sizes on each side of `wanted` that are whole servings, that are half recipes,
     and that use a whole ingredient exactly."""
     steps = {Fraction(1), serves / 2}
-    steps.update(1 / need.per_serving for need in needs if need.ingredient.kind == stet.Kind.whole)
+    methods = (method for need in needs for method in need.methods)
+    steps.update(1 / method.per_serving for method in methods if method.kind == stet.Kind.whole)
     for step in steps:
         for count in range(math.floor(wanted / step) - 1, math.ceil(wanted / step) + 2):
             yield count * step
@@ -107,30 +145,31 @@ def nearest_workable(needs, fit, servings, is_nearby):
 
 
 def try_batch(needs, servings, wanted, nearby):
-    ways = []
+    choices = []
     for need in needs:
-        way = need.handiest(servings)
-        if way is None:
+        choice = need.handiest(servings)
+        if choice is None:
             return None
-        ways.append(way)
+        choices.append(choice)
 
     # If everything strays the same way, these scoops really make a batch of another size. Their
     # effort is less at that size, so this never comes back to a size that it has left.
-    yields = [way.amount / need.per_serving for need, way in zip(needs, ways)]
+    yields = [way.amount / method.per_serving for method, way in choices]
     actual = clamp(servings, min(yields), max(yields))
     truest = clamp(actual, wanted * (1 - nearby), wanted * (1 + nearby))
     if truest != servings:
         return try_batch(needs, truest, wanted, nearby)
 
-    effort = sum(way.effort + (COMPROMISE_COST if way.stretch > 1 else 0) for way in ways)
+    effort = sum(way.effort + (COMPROMISE_COST if way.stretch > 1 else 0) for _, way in choices)
     effort *= stretch(servings, wanted) ** YIELD_POWER
-    return Batch(effort, abs(servings - wanted), servings, ways)
+    return Batch(effort, abs(servings - wanted), servings, choices)
 
 
-def portion(need, way, request):
-    if need.ingredient.kind == stet.Kind.whole:
+def portion(choice, request):
+    method, way = choice
+    if method.kind == stet.Kind.whole:
         return stet.Portion.items(way.counts[0])
-    if need.ingredient.kind == stet.Kind.weight:
+    if method.kind == stet.Kind.weight:
         return stet.Portion.steps(request.scale, way.counts[0])
     return stet.Portion.scoops(
         [stet.Scoop(measure, times) for measure, times in zip(request.measures, way.counts) if times]
@@ -139,16 +178,14 @@ def portion(need, way, request):
 
 def refusal(needs, wanted, request):
     """Shows how to measure each ingredient for the servings wanted, with None for a stuck one."""
-    ways = [need.handiest(wanted) for need in needs]
-    return stet.Answer.stuck(
-        [portion(need, way, request) if way else None for need, way in zip(needs, ways)]
-    )
+    choices = [need.handiest(wanted) for need in needs]
+    return stet.Answer.stuck([portion(choice, request) if choice else None for choice in choices])
 
 
 def best_batch(request, volumes, step):
     wanted, nearby = exact(request.wanted), exact(request.nearby)
     needs = list_needs(request.recipe, volumes, step, wanted * (1 + nearby))
-    if any(need.scooper is None for need in needs):
+    if any(not need.methods for need in needs):
         return refusal(needs, wanted, request)
 
     def is_nearby(servings):
@@ -165,5 +202,5 @@ def best_batch(request, volumes, step):
         return refusal(needs, wanted, request)
 
     servings = stet.Fraction(best.servings.numerator, best.servings.denominator)
-    portions = [portion(need, way, request) for need, way in zip(needs, best.ways)]
+    portions = [portion(choice, request) for choice in best.choices]
     return stet.Answer.found(stet.Proposal(servings, portions))

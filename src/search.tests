@@ -127,6 +127,16 @@ test "a weight takes the steps in range that are nearest by ratio, however many 
   expect weigh_out("6 g salt +-99%", "10 g") == "1 steps"
 }
 
+test "of weighing and scooping, the way of less effort wins, and weighing wins a tie" {
+  expect weigh_out("2 cups (242 g) flour +-5%", "5 g") == "48 steps"
+  expect weigh_out("1 cup (121 g) flour +-5%", "5 g") == "1x1 cup"
+  expect weigh_out(each("1 cup (120 g) flour", "120 g (1 cup) flour"), "5 g") == "24 steps"
+
+  // Weighing half as much again takes the effort of (3/2)⁴ scoops, which is just over 5.
+  expect weigh_out("5 tsp (20 g) oil +-50%", "30 g", "1 tsp") == "5x1 tsp"
+  expect weigh_out("6 tsp (20 g) oil +-50%", "30 g", "1 tsp") == "1 steps"
+}
+
 test "the batch moves up or down to suit the scale's steps" {
   request = with_scale(ask("serves 7\n30 g yeast", 3, "", 35), "5 g")
   expect numerals.mixed(find_plan(request).servings) == "3 1/2"
