@@ -494,3 +494,22 @@ test "a refusal gives the first of a line's two amounts" {
   expect double("serves 2\n6 g (1 tsp) salt\n1 tsp (4 g) sugar\n", "1 cup") == 1
   expect complained("- salt: 12 g (5% allowed)\n- sugar: 2 tsp (5% allowed)\n")
 }
+
+test "a weight with no scale is refused, with both ways out" {
+  text = "serves 4\n1 pound {each("", "(454 g) ")}ground beef\n2 cups (400 g) rice\n"
+  expect scale(text, ["--serves", "6", spoons]) == 1 and Stdout.out == ""
+  expect Stderr.bytes.utf8() == """
+    spoon: no batch within 35% of 6 servings works.
+    For 6 servings, these can't be measured closely enough:
+    - ground beef: 1 1/2 lb (5% allowed)
+    Let them stray further, or try other measures or a wider --nearby.
+    A weight needs a scale, as in --scale "5 g", or else a volume in parentheses, as in "120 g (1 cup) flour".
+
+    """
+}
+
+test "a refusal doesn't advise a scale if there is one, or if the line has a volume" {
+  (line, option) = each(("1 g salt", "--scale=5 g"), ("6 g (1 tsp) salt", "--measures=1 cup"))
+  expect scale("serves 2\n{line}\n", ["--serves", "2", option]) == 1
+  expect complained("- salt") and not complained("--scale")
+}

@@ -343,14 +343,25 @@ pub fn describe_refusal(refused: Refusal) -> Text {
   wanted = describe_servings(request.wanted)
   var text = "no batch within {tolerance.percent(request.nearby)} of {wanted} works.\n"
   text.add("For {wanted}, these can't be measured closely enough:\n")
-  for ingredient in refused.stuck() {
+  stuck = refused.stuck()
+  for ingredient in stuck {
     ideal = ingredient.quantities[0].amount.times(request.wanted).over(request.recipe.serves)
     name = printf.replace_control_chars(ingredient.name)
     allowed = tolerance.percent(ingredient.stray)
     text.add("- {name}: {describe_as_written(ingredient, ideal)} ({allowed} allowed)\n")
   }
 
-  text + "Let them stray further, or try other measures or a wider --nearby."
+  text.add("Let them stray further, or try other measures or a wider --nearby.")
+  if request.scale is none and stuck.any(ingredient => has_only_a_weight(ingredient)) {
+    text.add("\nA weight needs a scale, as in --scale \"5 g\", or else a volume in parentheses, ")
+    text.add("as in \"120 g (1 cup) flour\".")
+  }
+
+  text
+}
+
+fn has_only_a_weight(ingredient: Ingredient) -> Bool {
+  ingredient.quantities.all(quantity => quantity.kind is :weight)
 }
 
 // Writes an amount of the ingredient in the terms that its line begins with.
