@@ -229,23 +229,63 @@ test "no other amount or combination takes less effort" (
 }
 
 type Count = Int where 1 <= it <= 12
-type Written { is_whole: Bool, amount: Count, stray: Percent }
+type Form = whole | volume | weight | both
+
+// `amount` is the number of items or the volume, and `grams` is the weight, if the form has them.
+type Written { form: Form, amount: Count, grams: Count, stray: Percent }
+
+// The grams in a step of the scale.
+type Step = Int where 1 <= it <= 5
+
+// Volumes are in parts of a teaspoon, so that measures can be halves and thirds.
+type Parts = Int where 1 <= it <= 6
+
+fn Written.line(self, at: Int, parts: Parts = 1) -> Text {
+  volume = "{@amount}/{parts} tsp"
+  amounts = match @form {
+    :whole => "{@amount} whole"
+    :volume => volume
+    :weight => "{@grams} g"
+    :both => if at == 1 { "{@grams} g ({volume})" } else { "{volume} ({@grams} g)" }
+  }
+
+  "\n{amounts} x{at} +-{@stray}%"
+}
+
+fn with_step(request: Request, step: Step?) -> Request {
+  with_scale(request, step.map(grams => "{grams} g") else "")
+}
+
+// An amount in the recipe, and the sizes that it has to be made up of.
+type Means { amount: Int, sizes: List<Spoon>, is_weighed: Bool = false }
+
+fn Written.means(self, spoons: [Spoon], step: Step?) -> List<Means> {
+  var means = List<Means>()
+  if @form is :whole { means.push(Means { amount: @amount, sizes: [1] }) }
+  if @form is :volume | :both { means.push(Means { amount: @amount, sizes: spoons }) }
+  if @form is :weight | :both and step is some(grams) {
+    means.push(Means { amount: @grams, sizes: [grams], is_weighed: true })
+  }
+
+  means
+}
 
 // Says whether the recipe works when it's scaled by top / bottom.
-fn works(written: [Written], spoons: [Spoon], top: Int, bottom: Int) -> Bool {
-  written.all(each => {
-    most = 2 * each.amount * top / bottom
-    fewest = fewest_scoops(if each.is_whole { [1] } else { spoons }, most)
+fn works(written: [Written], spoons: [Spoon], step: Step?, top: Int, bottom: Int) -> Bool {
+  written.all(each => each.means(spoons, step).any(means => {
+    most = 2 * means.amount * top / bottom
+    fewest = fewest_scoops(means.sizes, most)
     any amount in 0..=most {
-      gap = (amount * bottom - each.amount * top).abs()
-      fewest[amount] is not none and 100 * gap <= each.stray * each.amount * top
+      gap = (amount * bottom - means.amount * top).abs()
+      fewest[amount] is not none and 100 * gap <= each.stray * means.amount * top
     }
-  })
+  }))
 }
 
 test "a request is refused just when no nearby batch works, and names just what's stuck" (
   written: [Written; 3],
   spoons: [Spoon; 2],
+  step: Step?,
   serves: Count,
   wanted: Count,
   nearby: Percent,
@@ -255,22 +295,24 @@ test "a request is refused just when no nearby batch works, and names just what'
   var scales: List<(Int, Int)> = [(wanted * (100 - nearby), serves * 100)]
   var text = "serves {serves}"
   for at, each in written {
-    text.add("\n{each.amount} {if each.is_whole { "whole" } else { "tsp" }} x{at} +-{each.stray}%")
-    for amount in 1..=2 * each.amount * wanted / serves + 1 {
-      scales.push((amount * 100, each.amount * (100 + each.stray)))
+    text.add(each.line(at))
+    for means in each.means(spoons, step) {
+      for amount in 1..=2 * means.amount * wanted / serves + 1 {
+        scales.push((amount * 100, means.amount * (100 + each.stray)))
+      }
     }
   }
 
   is_workable = scales.any(((top, bottom)) => {
     100 * (top * serves - wanted * bottom).abs() <= nearby * wanted * bottom
-      and works(written, spoons, top, bottom)
+      and works(written, spoons, step, top, bottom)
   })
 
-  request = ask(text, u64(wanted), list_spoons(spoons), u64(nearby))
+  request = with_step(ask(text, u64(wanted), list_spoons(spoons), u64(nearby)), step)
   if is_workable {
     expect find_plan(request).lines.size == 3
   } else {
-    stuck = [0, 1, 2].filter(at => not works([written[at]], spoons, wanted, serves))
+    stuck = [0, 1, 2].filter(at => not works([written[at]], spoons, step, wanted, serves))
     expect not stuck.is_empty() and stuck_in(request) == stuck.map(at => "x{at}")
   }
 }
@@ -278,19 +320,22 @@ test "a request is refused just when no nearby batch works, and names just what'
 // The rest is a plain model of README.md's "How it chooses". Here a scale is top / bottom recipes.
 type Scale = (Int, Int)
 
-// Volumes are in parts of a teaspoon, so that measures can be halves and thirds.
-type Parts = Int where 1 <= it <= 6
 type Lines = List<Written> where 1 <= it.size <= 3
-type Case { written: Lines, spoons: [Spoon; 3], parts: Parts, serves: Count, wanted: Count }
+
+type Case {
+  written: Lines,
+  spoons: [Spoon; 3],
+  step: Step?,
+  parts: Parts,
+  serves: Count,
+  wanted: Count,
+}
 
 fn Case.request(self, nearby: Percent) -> Request {
   var text = "serves {@serves}"
-  for at, each in @written {
-    amount = if each.is_whole { "{each.amount} whole" } else { "{each.amount}/{@parts} tsp" }
-    text.add("\n{amount} x{at} +-{each.stray}%")
-  }
-
-  ask(text, u64(@wanted), @spoons.map(spoon => "{spoon}/{@parts} tsp").join(", "), u64(nearby))
+  for at, each in @written { text.add(each.line(at, @parts)) }
+  measures = @spoons.map(spoon => "{spoon}/{@parts} tsp").join(", ")
+  with_step(ask(text, u64(@wanted), measures, u64(nearby)), @step)
 }
 
 fn Case.servings(self, scale: Scale) -> Fraction { Fraction(u64(scale.0 * @serves), u64(scale.1)) }
@@ -300,10 +345,12 @@ fn Case.candidates(self, nearby: Percent) -> List<Scale> {
   // The nearest that works on either side is at the edge of some ingredient's range.
   var edges: List<Scale> = [(@wanted, @serves)], steps: List<Scale> = [(1, @serves), (1, 2)]
   for each in @written {
-    if each.is_whole { steps.push((1, each.amount)) }
-    for amount in 1..=2 * each.amount * @wanted / @serves + 1 {
-      edges.push((amount * 100, each.amount * (100 + each.stray)))
-      edges.push((amount * 100, each.amount * (100 - each.stray)))
+    if each.form is :whole { steps.push((1, each.amount)) }
+    for means in each.means(@spoons, @step) {
+      for amount in 1..=2 * means.amount * @wanted / @serves + 1 {
+        edges.push((amount * 100, means.amount * (100 + each.stray)))
+        edges.push((amount * 100, means.amount * (100 - each.stray)))
+      }
     }
   }
 
@@ -326,25 +373,31 @@ fn Case.candidates(self, nearby: Percent) -> List<Scale> {
 fn Case.is_allowed(self, scale: Scale, nearby: Percent) -> Bool {
   (top, bottom) = scale
   100 * (top * @serves - @wanted * bottom).abs() <= nearby * @wanted * bottom
-    and works(@written, @spoons, top, bottom)
+    and works(@written, @spoons, @step, top, bottom)
 }
 
-type Way { amount: Int, effort: Fraction, stretch: Fraction }
+type Way { means: Means, amount: Int, effort: Fraction, stretch: Fraction }
 
-fn Way.rank(self) -> [Fraction; 3] { [@effort, @stretch, Fraction(u64(@amount))] }
+fn Way.rank(self) -> [Fraction; 4] {
+  [@effort, Fraction(if @means.is_weighed { 0 } else { 1 }), @stretch, Fraction(u64(@amount))]
+}
 
+// Returns the scale for which this way would be exact.
+fn Way.own_scale(self) -> Scale { (@amount, @means.amount) }
+
+// Returns the way of least effort, and weighs if that's a tie.
 fn Case.handiest(self, each: Written, scale: Scale) -> Way {
-  ideal = each.amount * scale.0
   var ways = List<Way>()
-  for amount, fewest in fewest_scoops(
-    if each.is_whole { [1] } else { @spoons },
-    2 * ideal / scale.1,
-  ) {
-    gap = (amount * scale.1 - ideal).abs()
-    if fewest is some(scoops) and 100 * gap <= each.stray * ideal {
-      stretch = weighed(Fraction(1), Fraction(u64(amount * scale.1)), Fraction(u64(ideal)), 1)
-      cost = weighed(Fraction(u64(scoops)), stretch, Fraction(1), 4)
-      ways.push(Way { amount, effort: cost, stretch })
+  for means in each.means(@spoons, @step) {
+    ideal = means.amount * scale.0
+    for amount, fewest in fewest_scoops(means.sizes, 2 * ideal / scale.1) {
+      gap = (amount * scale.1 - ideal).abs()
+      if fewest is some(scoops) and 100 * gap <= each.stray * ideal {
+        stretch = weighed(Fraction(1), Fraction(u64(amount * scale.1)), Fraction(u64(ideal)), 1)
+        count = if means.is_weighed { 1 } else { scoops }
+        cost = weighed(Fraction(u64(count)), stretch, Fraction(1), 4)
+        ways.push(Way { means, amount, effort: cost, stretch })
+      }
     }
   }
 
@@ -363,7 +416,7 @@ fn is_smaller(a: Scale, b: Scale) -> Bool { a.0 * b.1 < b.0 * a.1 }
 // While everything strays the same way, moves the scale until something is exact or it's at the
 // edge of nearby.
 fn Case.settled(self, scale: Scale, nearby: Percent) -> Scale {
-  var stops: List<Scale> = @written.map(each => (@handiest(each, scale).amount, each.amount))
+  var stops: List<Scale> = @written.map(each => @handiest(each, scale).own_scale())
   is_short = stops.all(made => is_smaller(made, scale))
   if not is_short and not stops.all(made => is_smaller(scale, made)) { return scale }
 
@@ -391,8 +444,8 @@ fn Case.rank(self, scale: Scale) -> [Fraction; 3] {
   [weighed(total, servings, wanted, 3), servings.distance(wanted), servings]
 }
 
-fn is_better(a: [Fraction; 3], b: [Fraction; 3]) -> Bool {
-  for at in 0..3 {
+fn is_better(a: [Fraction], b: [Fraction]) -> Bool {
+  for at in 0..a.size {
     if not a[at].equals(b[at]) { return a[at].is_below(b[at]) }
   }
 
@@ -400,14 +453,21 @@ fn is_better(a: [Fraction; 3], b: [Fraction; 3]) -> Bool {
 }
 
 fn expect_models_choice(case: Case, nearby: Percent) {
-  var ranks = case.candidates(nearby).map(scale => case.rank(case.settled(scale, nearby)))
-  ranks.sort_with((a, b) => is_better(a, b))
+  var scales = case.candidates(nearby).map(scale => case.settled(scale, nearby))
+  scales.sort_with((a, b) => is_better(case.rank(a), case.rank(b)))
   request = case.request(nearby)
-  if ranks.first() is some([_, _, servings]) {
-    expect numerals.mixed(find_plan(request).servings) == numerals.mixed(servings)
+  if scales.first() is some(best) {
+    found = find_plan(request)
+    expect numerals.mixed(found.servings) == numerals.mixed(case.servings(best))
+    for at, line in found.lines {
+      way = case.handiest(case.written[at], best)
+      expect (line.portion is :steps(_, _)) == way.means.is_weighed
+      expect line.amount.over(line.written.amount)
+        .equals(Fraction(u64(way.amount), u64(way.means.amount)))
+    }
   } else {
     stuck = [0, 1, 2].first_items(case.written.size)
-      .filter(at => not works([case.written[at]], case.spoons, case.wanted, case.serves))
+      .filter(at => not works([case.written[at]], case.spoons, case.step, case.wanted, case.serves))
     expect not stuck.is_empty() and stuck_in(request) == stuck.map(at => "x{at}")
   }
 }
@@ -419,16 +479,25 @@ test "the batch that wins is the model's" (case: Case, nearby: Percent) {
 // Drawn values lean toward the ends of their ranges, where there's seldom much to choose between.
 test "the batch that wins is the model's, on evenly spread cases" {
   var rng = random.new(each(0..10))
+  has_scale = each(false, true)
+  forms: List<Form> = if has_scale {
+    [:whole, :volume, :weight, :both, :both]
+  } else {
+    [:whole, :volume, :volume]
+  }
+
   for _ in 0..40 {
     written = List.filled_by(1 + rng.below(3), _ => Written {
-      is_whole: rng.below(3) == 0,
+      form: forms[rng.below(forms.size)],
       amount: 1 + rng.below(12),
+      grams: 1 + rng.below(12),
       stray: rng.below(2) * rng.below(41),
     })
 
     case = Case {
       written,
       spoons: [1 + rng.below(4), 1 + rng.below(8), 1 + rng.below(16)],
+      step: if has_scale { 1 + rng.below(5) } else { none },
       parts: 1 + rng.below(6),
       serves: 1 + rng.below(12),
       wanted: 1 + rng.below(12),
