@@ -38,3 +38,12 @@ metric="1.05669 cup, 0.528344 cup, 0.33814 cup, 0.253605 cup, 1.01442 tbsp, 1.01
 printf 'serves 9\n1 whole egg\n1 1/2 cups flour\n1/2 tsp salt\n' > pancakes
 timeout 30 "$PROGRAM" pancakes -s 200 -m "$metric" > out
 grep -q '^egg  *22$' out
+
+# A scale has no upper limit, and its steps stay exact however fine they are.
+printf 'serves 1\n1 oz yeast\n' | "$PROGRAM" -s "1$zeros" --scale "0.${zeros}1 g" > out
+grep -qF "yeast  2835${zeros#00} g  = on the scale" out
+
+# A catering batch in which nothing may stray, on a fine scale.
+printf 'serves 9\n1 cup (127 g) flour\n1 lb butter\n0.333 kg sugar\n95 ml (3.4 oz) milk\n' > cake
+timeout 30 "$PROGRAM" cake -s 20000 -m "$measures, 1 l, 5 ml" --scale "0.01 oz" --stray 0% > out
+grep -q '^butter .* oz  *= on the scale$' out
