@@ -81,11 +81,19 @@ pub fn exact_decimal(number: Terminating) -> Text {
   (whole, part) = number.split()
   var places = "", left = part
   while not left.is_zero() {
+    // This is long division, so the places so far and what's left always come to the number.
+    invariant left.top() < left.bottom() == number.bottom()
+    invariant reading.with_places(whole.value(), places) is some(read)
+      and read.bottom > 0
+      and read.top * number.bottom() + left.top() == number.top() * read.bottom
+
     (digit, rest) = left.times(Fraction(10)).split()
+    proof reading.one_more_place(whole.value(), places, digit.value())
     places.add("{digit}")
     left = rest
   }
 
+  proof reading.decimal_reads_back(whole.value(), places)
   if places.is_empty() { "{whole}" } else { "{whole}.{places}" }
 }
 

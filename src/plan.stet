@@ -50,7 +50,7 @@ pub type Plan {
   claim every line in @lines { line.amount.top() > 0 }
 
   // **Whole eggs, and the cook's own measures and scale.**
-  claim every line in @lines { is_measurable(line, @request) }
+  claim every line in @lines { is_measurable(line, @request.measures, @request.scale) }
 
   // **No guessed densities.** What's weighed is scaled from a weight on the ingredient's own line,
   // and what's scooped from a volume there.
@@ -82,16 +82,16 @@ spec fn is_at_edge(servings: Fraction, request: Request) -> Bool {
 
 // Says that the line's amount is a whole number of an ingredient that won't divide, the exact sum
 // of scoops of the cook's measures, or a whole number of steps on the cook's scale.
-pub spec fn is_measurable(line: Line, request: Request) -> Bool {
+pub spec fn is_measurable(line: Line, owned: [Measure], owned_scale: Scale?) -> Bool {
   match line.portion {
     :items(count) => line.written.kind is :whole
       and line.amount.top() == count.value()
       and line.amount.bottom() == 1
     :scoops(scoops) => line.written.kind is :volume
-      and (every scoop in scoops { request.measures.has(scoop.measure) })
+      and (every scoop in scoops { owned.has(scoop.measure) })
       and add_up_to(scoops, line.amount)
     :steps(scale, steps) => line.written.kind is :weight
-      and request.scale == some(scale)
+      and owned_scale == some(scale)
       and line.amount.top() == steps.value() * scale.step.top() * scale.unit.size
       and line.amount.bottom() == scale.step.bottom()
   }
@@ -114,7 +114,7 @@ pub spec fn is_sound(
   line.ingredient == ingredient
     and ingredient.quantities.has(line.written)
     and line.amount.top() > 0
-    and is_measurable(line, request)
+    and is_measurable(line, request.measures, request.scale)
     and is_scaled(line, request.recipe.serves, servings)
     and is_within(line.amount, line.ideal, ingredient.stray)
 }

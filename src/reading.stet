@@ -109,8 +109,8 @@ pub spec fn milligrams_in(unit: [u8]) -> Int? {
 
 // Reads "26.5 oz", as a number and the milligrams in its unit.
 pub spec fn weight_in(text: [u8]) -> (Ratio, Int)? {
-  (number, unit) = text.cut(' ')
-  (try decimal_in(number), try milligrams_in(try unit))
+  space = try text.find_last(' ')
+  (try decimal_in(text[..space]), try milligrams_in(text[space + 1..]))
 }
 
 // Says that a text such as "26.5 oz" comes to exactly this many milligrams.

@@ -17,6 +17,29 @@ pub proof fn digits_read_back(whole: Int, top: Int, bottom: Int) {
   cut_join(decimal(whole) + " " + decimal(top), '/', decimal(bottom))
 }
 
+pub proof fn one_more_place(whole: Int, places: [u8], digit: Int) {
+  require with_places(whole, places) is not none, 0 <= digit <= 9
+  claim with_places(whole, places) is some(before)
+    and with_places(whole, places + decimal(digit))
+      == some(Ratio { top: before.top * 10 + digit, bottom: before.bottom * 10 })
+}
+
+pub proof fn decimal_reads_back(whole: Int, places: [u8]) {
+  require whole >= 0
+  claim decimal_in(decimal(whole)) == some(Ratio { top: whole, bottom: 1 })
+  claim decimal_in(decimal(whole) + "." + places) == with_places(whole, places)
+
+  decimal_back(whole)
+  cut_join(decimal(whole), '.', places)
+}
+
+pub proof fn weight_reads_back(number: [u8], unit: [u8]) {
+  require decimal_in(number) is not none, milligrams_in(unit) is not none
+  claim weight_in(number + " " + unit) is some((count, milligrams))
+    and decimal_in(number) == some(count)
+    and milligrams_in(unit) == some(milligrams)
+}
+
 pub proof fn measure_reads_back(number: [u8], unit: [u8]) {
   require number_in(number) is not none, millilitres_in(unit) is not none
   claim measure_in(number + " " + unit) is some((count, millilitres))

@@ -3,9 +3,9 @@ import big { Nat }
 import printf
 import unicode
 import ./fraction { Fraction, Positive }
-import ./kitchen { Scale, Scoop, add_up_to }
+import ./kitchen { Measure, Scale, Scoop, add_up_to }
 import ./numerals
-import ./plan { Line, Plan, Request, is_measurable }
+import ./plan { Line, Plan, is_measurable }
 import ./reading {
   ends_with_note, says_number, says_scoop, says_scoops, says_servings, says_steps, says_volume,
   says_weight, whole_in,
@@ -51,7 +51,9 @@ fn describe_yield(plan: Plan) -> Text {
 fn rows(plan: Plan) -> List<List<Text>> {
   // Every ingredient has its row, and a cook who follows the row gets the line's amount.
   claim result.size == plan.lines.size
-  claim every at, line in plan.lines { can_follow(result[at], line, plan.request) }
+  claim every at, line in plan.lines {
+    can_follow(result[at], line, plan.request.measures, plan.request.scale)
+  }
 
   plan.lines.map(line => row(line))
 }
@@ -59,7 +61,7 @@ fn rows(plan: Plan) -> List<List<Text>> {
 // Says that the cells have the ingredient's name and amount. If it won't divide, that's in digits
 // alone. If it's weighed, the cook has a scale that shows just that. Otherwise the printed scoops
 // are of the cook's measures, and add up to the printed amount.
-spec fn can_follow(cells: [Text], line: Line, request: Request) -> Bool {
+spec fn can_follow(cells: [Text], line: Line, owned: [Measure], owned_scale: Scale?) -> Bool {
   match cells {
     [name, count] => name == line.ingredient.name
       and line.written.kind is :whole
@@ -68,7 +70,7 @@ spec fn can_follow(cells: [Text], line: Line, request: Request) -> Bool {
     [name, weight, "= on the scale"] => name == line.ingredient.name
       and line.written.kind is :weight
       and says_weight(weight, line.amount)
-      and request.scale is some(scale)
+      and owned_scale is some(scale)
       and any steps: Nat {
         steps.value() > 0 and says_steps(weight, scale, steps.value())
       }
@@ -78,7 +80,7 @@ spec fn can_follow(cells: [Text], line: Line, request: Request) -> Bool {
       and how.bytes.strip_prefix("= ") is some(listed)
       and any scoops: List<Scoop> {
         says_scoops(listed, scoops)
-          and (every scoop in scoops { request.measures.has(scoop.measure) })
+          and (every scoop in scoops { owned.has(scoop.measure) })
           and add_up_to(scoops, line.amount)
       }
     else => false
@@ -86,8 +88,10 @@ spec fn can_follow(cells: [Text], line: Line, request: Request) -> Bool {
 }
 
 fn row(line: Line) -> List<Text> {
-  claim every request: Request {
-    if is_measurable(line, request) and line.amount.top() > 0 { can_follow(result, line, request) }
+  claim every owned: List<Measure>, owned_scale: Scale? {
+    if is_measurable(line, owned, owned_scale) and line.amount.top() > 0 {
+      can_follow(result, line, owned, owned_scale)
+    }
   }
 
   name = line.ingredient.name
@@ -105,7 +109,9 @@ fn row(line: Line) -> List<Text> {
 fn describe_weighed(scale: Scale, steps: Nat) -> Text {
   claim says_steps(result, scale, steps.value())
 
-  "{numerals.exact_decimal(scale.shown(steps))} {scale.unit.name}"
+  number = numerals.exact_decimal(scale.shown(steps))
+  proof reading.weight_reads_back(number, scale.unit.name)
+  "{number} {scale.unit.name}"
 }
 
 fn describe_scooped(volume: Fraction, scoops: [Scoop]) -> Text {
