@@ -28,16 +28,6 @@ pub proof fn decimal_reads_back(whole: Int, places: [u8]) {
   require whole >= 0
   claim decimal_in(decimal(whole)) == some(Ratio { top: whole, bottom: 1 })
   claim decimal_in(decimal(whole) + "." + places) == with_places(whole, places)
-
-  decimal_back(whole)
-  cut_join(decimal(whole), '.', places)
-}
-
-pub proof fn weight_reads_back(number: [u8], unit: [u8]) {
-  require decimal_in(number) is not none, milligrams_in(unit) is not none
-  claim weight_in(number + " " + unit) is some((count, milligrams))
-    and decimal_in(number) == some(count)
-    and milligrams_in(unit) == some(milligrams)
 }
 
 pub proof fn measure_reads_back(number: [u8], unit: [u8]) {

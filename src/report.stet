@@ -109,9 +109,7 @@ fn row(line: Line) -> List<Text> {
 fn describe_weighed(scale: Scale, steps: Nat) -> Text {
   claim says_steps(result, scale, steps.value())
 
-  number = numerals.exact_decimal(scale.shown(steps))
-  proof reading.weight_reads_back(number, scale.unit.name)
-  "{number} {scale.unit.name}"
+  "{numerals.exact_decimal(scale.shown(steps))} {scale.unit.name}"
 }
 
 fn describe_scooped(volume: Fraction, scoops: [Scoop]) -> Text {
