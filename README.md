@@ -1,5 +1,5 @@
 # spoon
-Scales a recipe to the cups and spoons that your kitchen owns, and moves the batch size so that eggs stay whole.
+Scales a recipe to the cups, spoons and scale that your kitchen owns, and moves the batch size so that eggs stay whole.
 
 Build it with `stet build`, which needs Python 3.11 or later and a C compiler. That writes tmp/main, and beside it the folder main.foreign, which it needs.
 
@@ -30,20 +30,49 @@ An ingredient's own yield is the number of servings for which its printed amount
 
 It exits with 1 if no nearby batch works, and names the ingredients in the way. 2 means bad input, 3 lost output, and 4 that the search failed. If the search runs out of memory, it stops with 101.
 
+## Your kitchen
+`--measures` lists what you scoop with, in `cups`, `tbsp`, `tsp`, `ml` or `l`. Any volume can be scooped with any measure. An amount is printed in ml if all its scoops are of measures in `ml` or `l`, and otherwise in cups and spoons.
+
+`--scale "5 g"` says that you own a scale that reads in steps of 5 g. The step is a whole number or a decimal above 0, in `g` or `oz`. With a scale, you may leave out `--measures`. A weighed amount is one or more whole steps, and is printed in the scale's unit.
+
+    $ tmp/main recipes/shortbread.txt --serves 12 --measures "1 cup, 1/4 tsp, 7.5 ml" --scale "5 g"
+    Shortbread
+    Makes 12 servings (1 1/2 × the recipe)
+
+    flour   360 g      = on the scale
+    butter  340 g      = on the scale
+    sugar   150 g      = on the scale
+    salt    3/4 tsp    = 3 × 1/4 tsp
+    milk    22 1/2 ml  = 3 × 7 1/2 ml
+
+    Compromises:
+    - butter: about 0.1% less than this batch calls for (5% allowed).
+
+Without a scale, an ingredient that has only a weight can't be measured, so the request is refused.
+
 ## Writing a recipe
     # The title is optional.
     title Custard
     serves 4
     3 whole eggs +-10%
-    1 1/2 cups milk
-    1/4 cup + 1 tbsp sugar ±15%
+    350ml milk
+    1/4 cup + 1 tbsp (60 g) sugar ±15%
     ½ tsp vanilla +-50%
 
-An amount is in `cups`, `tbsp` or `tsp` (1 cup is 16 tbsp, or 48 tsp), or is `whole` if the ingredient won't divide. Numbers are exact, so a third is 1/3 and not 0.33.
+An amount is one of these:
+- a volume, in `cups`, `tbsp`, `tsp`, `ml` or `l` (1 cup is 16 tbsp, or 48 tsp, and 1 tsp is 5 ml);
+- a weight, in `g`, `kg`, `oz` or `lb` (1 oz is 28.35 g, and 1 lb is 16 oz). An `oz` is never a fluid ounce; or
+- `whole`, if the ingredient won't divide.
+
+Long names such as `grams` or `litres` work too. A weight, `ml` or `l` may touch its number, as in `225g`. Weights can be added, as in `1 lb + 4 oz`, and so can volumes, but not one to the other. Numbers are exact, so a third is 1/3 and not 0.33.
+
+Directly after a weight or a volume, a line may give the same quantity again in parentheses, which isn't printed.
+- With one of each kind, as in `1 cup (120 g) flour`, the ingredient may be weighed or scooped. Its range, its note and its own yield come from the amount of the kind that's used. Nothing else turns a weight into a volume, or a volume into a weight.
+- With two of a kind, as in `1 cup (250 ml) milk`, only the first counts. The line is refused if the second differs from it by more than 15% of the first.
 
 The first `whole` after a count is the unit, and not part of the name, so `2 whole wheat tortillas` is printed as "wheat tortillas". To keep the word, write `2 whole whole-wheat tortillas`.
 
-An ingredient's name isn't scaled, so a line such as `1 cup (2 sticks) butter` is refused. A name may only hold a number, in digits or as a fraction such as ½, if that number is:
+An ingredient's name isn't scaled, so a line such as `1 cup (2 sticks) butter` or `2 whole (100 g) eggs` is refused. A name may only hold a number, in digits or as a fraction such as ½, if that number is:
 - directly followed by `%`, as in `2% milk`;
 - directly followed by a hyphen and a letter, as in `14-oz can` or `1 1/2-inch cubes`; or
 - directly after a letter, as in `V8 juice`.
@@ -53,17 +82,21 @@ An ingredient's name isn't scaled, so a line such as `1 cup (2 sticks) butter` i
 An amount that's written like a size or a brand is taken as part of the name, and is printed unscaled. That goes for the 2 in `eggs x2`, and the half cup in `1 cup + 1/2-cup sugar` (write `1 cup + 1/2 cup sugar`). An amount in words, such as "plus one yolk", is printed unscaled too.
 
 ## How it chooses
-The search is in Python, on its `fractions` module. It tries the servings wanted, the nearest batch that works on each side of them, and the nearest few that are whole servings or half recipes, or that use whole ingredients exactly. If every ingredient of a batch strays the same way, it tries the size that those scoops really make in its place, or the closest that's nearby. It prints the one with the fewest scoops, after a penalty for each compromise. Straying by 5% has to save about one in six of that ingredient's scoops, and missing the servings by 10% about a quarter of them all.
+The search is in Python, on its `fractions` module. It tries the servings wanted, the nearest batch that works on each side of them, and the nearest few that are whole servings or half recipes, or that use whole ingredients exactly. If every ingredient of a batch strays the same way, it tries the size that those amounts really make in its place, or the closest that's nearby. It prints the one with the fewest scoops, after a penalty for each compromise. Straying by 5% has to save about one in six of that ingredient's scoops, and missing the servings by 10% about a quarter of them all.
+
+Weighing counts as one scoop. An ingredient that can be weighed or scooped takes the way of less effort, and is weighed if they're equal.
 
 An ordinary recipe takes a fraction of a second, even for a catering batch. The search has no time limit, and these can take from half a minute to far longer:
 - thousands of ingredients;
-- a tolerance at or near 0% in a large batch, if the measures or the amounts are long decimals;
+- a tolerance at or near 0% in a large batch, if the measures, the scale's step or the amounts are long decimals;
 - a measure that's minute beside the others, as in `1 cup, 0.00001 tsp`.
 
 ## What's proved
 Nothing is proved about the Python. Its answer is checked on every run, and it's proved that any batch that passes keeps these rules, and that no other is printed:
 - Ingredients that won't divide come in whole numbers.
 - Only your measures are used, and the scoops add up to exactly the ingredient's amount.
+- Nothing is weighed unless you own a scale, and then it's one or more whole steps of that scale.
+- What's weighed is scaled from a weight on that ingredient's own line, and what's scooped from a volume there.
 - Every ingredient is there, and is within its allowed range for the batch that's made.
 - The yield for the "Makes" line is within `--nearby` of the servings wanted.
 - If every ingredient is short, that yield is the lowest that `--nearby` allows, and if every one is over, it's the highest.
@@ -71,6 +104,7 @@ Nothing is proved about the Python. Its answer is checked on every run, and it's
 The proofs go on to the text, as a cook would read it (src/reading.stet):
 - Every ingredient has a row. Its amount is written exactly, and in digits alone if it won't divide.
 - The scoops in a row name your measures, and add up to exactly the amount in that row.
+- A row only says "on the scale" if you own one. Its amount is then in that scale's unit, and is exactly one or more whole steps.
 - The "Makes" line gives the very yield that the amounts were worked out for.
 - The yield, and each ingredient, is on the list of compromises just when it isn't exact. "No compromises" is said just when everything is exact.
 - The compromises end with what the batch really makes just when every ingredient is short, or every one is over, and it's never listed anywhere else.
@@ -81,13 +115,14 @@ A refusal is checked on every run too. It's proved that in any that passes, for 
 - At least one ingredient is blamed, and every one that isn't can be measured.
 - None is blamed that the search found a way to measure.
 - If a blamed ingredient won't divide, no whole number of it is in range.
-- If it's scooped, no number of scoops of any one measure is in range. That no mix of measures would do is only tested.
+- If it has a weight and you own a scale, no number of steps is in range.
+- If it has a volume, no number of scoops of any one measure is in range. That no mix of measures would do is only tested.
 
 These proofs start from the recipe and the options as they were read. They end at each row's cells, the "Makes" line, the "really makes" line, and the lists of compromises and of blamed ingredients.
 
 ## What's only tested
-- Reading the recipe and the options.
-- Lining up the cells, that each listed compromise and blamed ingredient gets its line, the words and numbers in the other notes and in a refusal, the choice of "serving" or "servings", and that fractions are in their lowest terms. A script reads the rules back from the printed batches and refusals of random recipes.
+- Reading the recipe and the options, which includes the sizes of `kg` and `lb`.
+- Lining up the cells, that each listed compromise and blamed ingredient gets its line, the words and numbers in the other notes and in a refusal, the choice of "serving" or "servings", when an amount is printed in ml, that fractions are in their lowest terms, and that decimals have no trailing zeros. A script reads the rules back from the printed batches and refusals of random recipes.
 - That no printed name holds a number, except in the three forms above. Every name is checked on every run, but the check itself is only tested.
-- That a request is only refused if no nearby batch works, that a refusal names just the ingredients that can't be measured, and that each amount takes the least effort. All three are compared with brute force on small cases, which also shows that good answers pass the checks.
+- That a request is only refused if no nearby batch works, that a refusal names just the ingredients that can't be measured, and that each amount takes the least effort, whether weighed or scooped. All three are compared with brute force on small cases, which also shows that good answers pass the checks.
 - Which of the workable batches is chosen. That's compared with a plain model on small cases, and each way to break a tie has an example.

@@ -513,3 +513,23 @@ test "a refusal doesn't advise a scale if there is one, or if the line has a vol
   expect scale("serves 2\n{line}\n", ["--serves", "2", option]) == 1
   expect complained("- salt") and not complained("--scale")
 }
+
+const shortbread: Str = embed "../recipes/shortbread.txt"
+
+test "README.md's shortbread is weighed and scooped as it shows" {
+  expect scale(shortbread, ["-s", "12", "-m", "1 cup, 1/4 tsp, 7.5 ml", "--scale", "5 g"]) == 0
+  expect Stdout.out == """
+    Shortbread
+    Makes 12 servings (1 1/2 × the recipe)
+
+    flour   360 g      = on the scale
+    butter  340 g      = on the scale
+    sugar   150 g      = on the scale
+    salt    3/4 tsp    = 3 × 1/4 tsp
+    milk    22 1/2 ml  = 3 × 7 1/2 ml
+
+    Compromises:
+    - butter: about 0.1% less than this batch calls for (5% allowed).
+
+    """
+}
