@@ -9,8 +9,11 @@ import ./units { Kind, Unit }
 // The amount counts items, millilitres or milligrams, by its kind.
 pub data Quantity { kind: Kind, amount: Positive }
 
-// A line gives one quantity, or else a weight and a volume in either order.
-pub type Quantities = List<Quantity> where it.size > 0
+// A line gives one quantity, or else a weight and a volume in either order. So what won't
+// divide can only be counted.
+pub type Quantities = List<Quantity>
+  where it.size == 1
+    or (it.size == 2 and (it[0].kind, it[1].kind) is (:weight, :volume) | (:volume, :weight))
 
 // `unit` is the one that the line begins with, unless the ingredient is whole.
 pub data Ingredient { name: Name, quantities: Quantities, unit: Unit?, stray: Tolerance }
@@ -134,6 +137,7 @@ fn parse_lone_sum(text: Str) -> Sum? {
 
 // Returns the quantities that count, out of a line's two.
 fn reconcile(first: Quantity, second: Quantity) -> Quantities {
+  require first.kind is not :whole, second.kind is not :whole
   claim fails
     == (first.kind == second.kind
       and not tolerance.is_within(second.amount, first.amount, Fraction(15, 100)))

@@ -179,7 +179,7 @@ def portion(choice, request):
 def refusal(needs, wanted, request):
     """Shows how to measure each ingredient for the servings wanted, with None for a stuck one."""
     choices = [need.handiest(wanted) for need in needs]
-    return stet.Answer.stuck([portion(choice, request) if choice else None for choice in choices])
+    return stet.Answer.stuck([portion(each, request) if each else None for each in choices])
 
 
 def best_batch(request, volumes, step):
