@@ -20,7 +20,7 @@ data Options {
   scale: Text?,          // the step that your scale reads in, as in "5 g" or "0.1 oz"
   stray: Text = "5%",    // how far an ingredient may stray, unless its line says
   nearby: Text = "35%",  // how far the yield may be from the servings wanted
-} where measures is not none or scale is not none, "--measures is needed, unless you give --scale"
+}
 
 Options is cli.Cli {
   recipe as "RECIPE",
@@ -53,6 +53,10 @@ fn parse_scale(text: Str) -> kitchen.Scale {
 }
 
 fn read_request(options: Options) -> Request {
+  if options.measures is none and options.scale is none {
+    fail bad_input("--measures is needed, unless you give --scale (see --help)")
+  }
+
   wanted = numerals.parse_positive(options.serves)
     else fail bad_input("--serves needs a number above 0, such as 6 or 2.5")
   measures = kitchen.parse_measures(options.measures else "") catch e {

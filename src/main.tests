@@ -365,7 +365,7 @@ test "a weight is never scooped, and a refusal gives it in the unit that its lin
 
 test "either measures or a scale has to be given" {
   expect scale("serves 2\n1 whole egg\n", ["--serves", "4"]) == 2
-  expect Stdout.out == "" and "{Log.line.calls[0].args.s}".contains("spoon: --measures is needed")
+  expect complained("spoon: --measures is needed")
 }
 
 test "a weight is printed in the scale's unit, as a decimal" {

@@ -171,9 +171,8 @@ def portion(choice, request):
         return stet.Portion.items(way.counts[0])
     if method.kind == stet.Kind.weight:
         return stet.Portion.steps(request.scale, way.counts[0])
-    return stet.Portion.scoops(
-        [stet.Scoop(measure, times) for measure, times in zip(request.measures, way.counts) if times]
-    )
+    filled = zip(request.measures, way.counts)
+    return stet.Portion.scoops([stet.Scoop(measure, times) for measure, times in filled if times])
 
 
 def refusal(needs, wanted, request):
