@@ -1,7 +1,7 @@
 # Notes
 
 ## Open questions
-None.
+- With `--at-least`, is a batch enough if only a minor ingredient, such as the salt, reaches the servings wanted? I've taken it that it is, since an ingredient may still stray either way, and that's where rule 10 draws the line. A cook can hold the main ones closer with `+-0%`.
 
 ## Rules that always hold
 1. I'm never asked for part of an egg, or of anything else that won't divide.
@@ -10,13 +10,14 @@ None.
 4. Weighed or scooped, no ingredient strays further than I allowed, and none is left out.
 5. The yield on the "Makes" line is the one that the amounts were worked out for, and it's near what I wanted. The ingredients are never all short of it, or all over, unless no truer yield would be nearby.
 6. I'm told of every compromise.
-7. I'm only told that no batch works if no nearby one does.
+7. I'm only told that no batch works if no nearby one does. With `--at-least`, I'm only refused if no nearby one is enough, however inconvenient its scoops.
 8. No printed name holds a number, unless it's directly followed by `%` or by a hyphen and a letter, or is directly after a letter.
 9. A refusal names every ingredient that can't be measured for the servings wanted, and no other.
 10. Whenever every ingredient is short, or every one is over, I'm told what the batch really makes, and I never get that line otherwise.
 11. The figure in that line is true: some ingredient is exact for it, and none would make more than an "at most", or less than an "at least".
 12. I'm only told to weigh if I own a scale, and only an amount that it can show exactly.
 13. A weight becomes a volume, or a volume a weight, only by the two amounts on that ingredient's own line.
+14. With `--at-least`, I'm never given a batch that makes fewer servings than I asked for: not on its "Makes" line, and not because every ingredient is short.
 
 ## Other rules
 - An amount or a yield at the very edge of its range is allowed.
@@ -27,6 +28,8 @@ None.
 - Of two equally convenient batches, the one nearer to the servings wanted wins, and then the smaller. Nearness is counted in servings, so 2 and 4 are equally near to 3.
 - Of two amounts of an ingredient that take equal effort, the one nearer by ratio wins, and then the smaller.
 - An ingredient that can be weighed or scooped takes the way of less effort, and is weighed if they're equal. Weighing counts as one scoop.
+- With `--at-least`, if the handiest amounts for a size would all be short of the servings wanted, one ingredient takes its handiest amount that isn't. It's the one that adds the least effort to the batch, counting half a scoop for a compromise, then the one that ends up nearer by ratio, and then the first.
+- With `--at-least`, a request can be refused though every ingredient can be measured, because each only comes out short. The refusal says that, and names none (rule 9).
 - A line with an unknown unit, or with none, is refused, so that `2 sticks butter` isn't taken for 2 whole things.
 - A weight, `ml` or `l` may touch its number, in a recipe or an option. A cup or a spoon may not, so `2tbsp` is refused.
 - A second amount may be a sum, and needs no space around its parentheses. It follows the whole of the first, so `1 cup (120 g) + 2 tbsp flour` is refused.
@@ -41,7 +44,7 @@ None.
 - Two lines with the same name are two ingredients.
 
 ### Settled by the owner
-- A batch isn't refused because the yield that it really makes isn't nearby, since it can still be cooked. Rule 10 tells the cook.
+- A batch isn't refused because the yield that it really makes isn't nearby, since it can still be cooked. Rule 10 tells the cook. With `--at-least`, rule 14 comes first.
 - "Most convenient" weighs scoops against the distance from what was asked for.
   - Only the sizes that README.md lists are tried, even where another would score better.
   - A compromise costs half a scoop when batches are compared, and nothing when an ingredient's scoops are chosen.
