@@ -7,13 +7,15 @@ import ./recipe { Ingredient, Quantity, Recipe }
 import ./units { Kind }
 import ./tolerance { Tolerance, allows, is_within }
 
-// What the cook asks for. `nearby` is how far the yield may be from the servings wanted.
+// What the cook asks for. `nearby` is how far the yield may be from the servings wanted. With
+// `at_least`, they're also the fewest that will do.
 pub data Request {
   recipe: Recipe,
   measures: List<Measure>,
   scale: Scale? = none,
   wanted: Positive,
   nearby: Tolerance,
+  at_least: Bool = false,
 }
 
 pub type Portion = items(Nat) | scoops(List<Scoop>) | steps(Scale, Nat)
@@ -70,6 +72,21 @@ pub type Plan {
   claim if every line in @lines { is_less(line.ideal, line.amount) } {
     is_at_edge(@servings, @request) and not is_less(@servings, @request.wanted)
   }
+
+  // **Enough.** If the servings wanted are the fewest that will do, the batch doesn't say that it
+  // makes fewer. Nor does it really: some ingredient has all that so many servings call for.
+  claim if @request.at_least { not is_less(@servings, @request.wanted) }
+  claim if @request.at_least {
+    any line in @lines { is_enough(line, @request) }
+  }
+
+// Says that the line's amount is no less than the recipe's × wanted / serves.
+pub spec fn is_enough(line: Line, request: Request) -> Bool {
+  written = line.written.amount
+  serves = request.recipe.serves
+  line.amount.top() * written.bottom() * request.wanted.bottom() * serves.top()
+    >= line.amount.bottom() * written.top() * request.wanted.top() * serves.bottom()
+}
 
 spec fn is_less(a: Fraction, b: Fraction) -> Bool { a.top() * b.bottom() < b.top() * a.bottom() }
 
@@ -128,6 +145,7 @@ pub type Flaw =
   | scale_not_owned
   | out_of_range
   | not_the_actual_yield
+  | too_few_servings
   | wrongly_stuck
   | nothing_stuck
 
@@ -146,15 +164,21 @@ pub fn Plan.checked(request: Request, proposal: Proposal) -> Plan {
   }
 
   if has_truer_yield(request, proposal.servings, lines) { fail Flaw.not_the_actual_yield }
+  if request.at_least and (proposal.servings.is_below(request.wanted) or are_all_short(lines)) {
+    fail Flaw.too_few_servings
+  }
+
   Plan { request, servings: proposal.servings, lines }
 }
+
+fn are_all_short(lines: [Line]) -> Bool { lines.all(line => line.amount.is_below(line.ideal)) }
 
 fn has_truer_yield(request: Request, servings: Positive, lines: [Line]) -> Bool {
   wanted = request.wanted
   is_furthest = is_at_limit(request, servings)
   can_fall = not is_furthest or wanted.is_below(servings)
   can_rise = not is_furthest or servings.is_below(wanted)
-  (can_fall and lines.all(line => line.amount.is_below(line.ideal)))
+  (can_fall and are_all_short(lines))
     or (can_rise and lines.all(line => line.ideal.is_below(line.amount)))
 }
 

@@ -40,6 +40,22 @@ test "a batch in which everything strays one way only passes if no truer yield i
   expect Plan.checked(smaller, proposal) fails :not_the_actual_yield
 }
 
+test "a batch that makes too few only passes if the cook would accept fewer" {
+  // The first says that it makes 4. The second says 5, but everything in it is short.
+  (servings, nearby, tablespoons) = each((4, Fraction(1, 5), 16), (5, Fraction(0), 19))
+  portions: List<Portion> = [items(2), scoops(u64(tablespoons), "1 tbsp")]
+  proposal = Proposal { servings: Fraction(u64(servings)), portions }
+  request = Request { ..pancakes(), nearby }
+  expect Plan.checked(request, proposal).lines.size == 2
+  expect Plan.checked(Request { ..request, at_least: true }, proposal) fails :too_few_servings
+}
+
+test "exactly the servings wanted is enough, even if some ingredients are short" {
+  request = Request { ..pancakes(), nearby: Fraction(0), at_least: true }
+  portions: List<Portion> = [items(2), scoops(each(20, 21), "1 tbsp")]
+  expect Plan.checked(request, Proposal { servings: Fraction(5), portions }).lines.size == 2
+}
+
 expect propose(6, [items(3)]) fails :wrong_size
 expect propose(8, [items(4), scoops(4, "1/2 cup")]) fails :yield_too_far
 expect propose(4, [scoops(1, "1 tbsp"), scoops(2, "1/2 cup")]) fails :wrong_kind

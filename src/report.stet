@@ -187,6 +187,9 @@ fn describe_compromises(plan: Plan) -> Text {
     is_all_short(plan) or is_all_over(plan)
   }
 
+  // A cook who won't accept fewer servings never has a batch that's all short.
+  claim if plan.request.at_least { not is_all_short(plan) }
+
   listed = compromises(plan)
   if listed.is_empty() { return "No compromises.\n" }
 
