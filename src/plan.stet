@@ -41,6 +41,8 @@ pub data Line {
   ideal: Fraction,
 }
 
+pub fn Line.is_short(self) -> Bool { @amount.is_below(@ideal) }
+
 pub type Plan {
   pub readonly request: Request,
   pub readonly servings: Positive,
@@ -171,7 +173,7 @@ pub fn Plan.checked(request: Request, proposal: Proposal) -> Plan {
   Plan { request, servings: proposal.servings, lines }
 }
 
-fn are_all_short(lines: [Line]) -> Bool { lines.all(line => line.amount.is_below(line.ideal)) }
+fn are_all_short(lines: [Line]) -> Bool { lines.all(line => line.is_short()) }
 
 fn has_truer_yield(request: Request, servings: Positive, lines: [Line]) -> Bool {
   wanted = request.wanted

@@ -1,13 +1,15 @@
 // A request that no nearby batch meets, and the ingredients in the way. The search has to show how
 // it would measure each of the others, so that its list can be checked here.
-import ./plan { Flaw, Line, Portion, Request, is_sound }
+import ./plan { Flaw, Line, Portion, Request, is_enough, is_sound }
 import ./recipe { Ingredient, Quantity }
 import ./tolerance { Tolerance, allows_a_whole_number, no_whole_number_within }
 
 // `lines` has each ingredient's line for the servings wanted, or none if it's stuck.
 pub type Refusal { pub readonly request: Request, pub readonly lines: List<Line?> }
   claim @lines.size == @request.recipe.ingredients.size
-  claim any line in @lines { line is none }
+
+  // **There's a reason.** Something is stuck, or else it's all short and the cook won't have that.
+  claim (any line in @lines { line is none }) or falls_short(@lines, @request)
 
   // **None is missed.** An ingredient that isn't stuck can be measured, by the rules for a Plan.
   claim every at, ingredient in @request.recipe.ingredients {
@@ -19,6 +21,10 @@ pub type Refusal { pub readonly request: Request, pub readonly lines: List<Line?
   claim every at, ingredient in @request.recipe.ingredients {
     if @lines[at] is none { has_no_plain_way(ingredient, @request) }
   }
+
+spec fn falls_short(lines: [Line?], request: Request) -> Bool {
+  request.at_least and every each in lines { each is some(line) and not is_enough(line, request) }
+}
 
 spec fn has_no_plain_way(ingredient: Ingredient, request: Request) -> Bool {
   opaque
@@ -68,7 +74,8 @@ pub fn Refusal.checked(request: Request, portions: [Portion?]) -> Refusal {
     }
   }
 
-  if not lines.any(line => line is none) { fail Flaw.nothing_stuck }
+  is_too_little = request.at_least and lines.all(each => each is some(line) and line.is_short())
+  if not lines.any(line => line is none) and not is_too_little { fail Flaw.nothing_stuck }
   Refusal { request, lines }
 }
 
@@ -98,7 +105,7 @@ fn is_in_reach(quantity: Quantity, stray: Tolerance, request: Request) -> Bool {
 
 // Returns the ingredients that can't be measured at the servings wanted, in the recipe's order.
 pub fn Refusal.stuck(self) -> List<Ingredient> {
-  claim result.size > 0
+  claim result.size > 0 or falls_short(@lines, @request)
   claim every at, ingredient in @request.recipe.ingredients {
     if @lines[at] is none { result.has(ingredient) }
   }

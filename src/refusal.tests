@@ -50,3 +50,22 @@ test "a weight is only stuck if no number of steps will do" {
 // Without a scale, it's the volume that counts, wherever it is on the line.
 expect refuse([items(1), scoop("1/2 cup"), none], "120 g (1 cup) flour") fails :wrongly_stuck
 expect refuse([items(1), scoop("1/2 cup"), none], "240 g (1/3 cup) honey") == ["honey"]
+
+// Refuses 5 servings, which call for 2 1/2 of each, and returns how many are stuck.
+fn refuse_fruit(figs: u64, dates: u64, at_least: Bool) -> Int {
+  request = Request {
+    recipe: recipe.parse("serves 2\n1 whole fig\n1 whole date", Fraction(1, 5)),
+    measures: [],
+    wanted: Fraction(5),
+    nearby: Fraction(0),
+    at_least,
+  }
+
+  Refusal.checked(request, [items(figs), items(dates)]).stuck().size
+}
+
+test "with nothing stuck, a refusal only passes if it's all short and the cook won't have that" {
+  expect refuse_fruit(2, 2, at_least: true) == 0
+  expect refuse_fruit(2, 2, at_least: false) fails :nothing_stuck
+  expect refuse_fruit(each(2, 3), 3, at_least: true) fails :nothing_stuck
+}

@@ -348,9 +348,15 @@ fn difference(actual: Fraction, ideal: Positive) -> Text {
 pub fn describe_refusal(refused: Refusal) -> Text {
   request = refused.request
   wanted = describe_servings(request.wanted)
-  var text = "no batch within {tolerance.percent(request.nearby)} of {wanted} works.\n"
-  text.add("For {wanted}, these can't be measured closely enough:\n")
+  goal = if request.at_least { "makes enough" } else { "works" }
+  var text = "no batch within {tolerance.percent(request.nearby)} of {wanted} {goal}.\n"
   stuck = refused.stuck()
+  if stuck.is_empty() {
+    text.add("For {wanted}, every ingredient would be short.\n")
+  } else {
+    text.add("For {wanted}, these can't be measured closely enough:\n")
+  }
+
   for ingredient in stuck {
     ideal = ingredient.quantities[0].amount.times(request.wanted).over(request.recipe.serves)
     name = printf.replace_control_chars(ingredient.name)

@@ -59,3 +59,14 @@ test "a refusal says what couldn't be measured" {
     Let them stray further, or try other measures or a wider --nearby.
     """
 }
+
+test "a refusal says when everything can be measured, but only short" {
+  request = Request { ..crepes(11), nearby: Fraction(0), at_least: true }
+  milk: List<Scoop> = [Scoop { measure: request.measures[1], times: Nat.from_u64(5) }]
+  portions: List<plan.Portion?> = [some(:items(Nat.from_u64(5))), some(:scoops(milk))]
+  expect describe_refusal(Refusal.checked(request, portions)) == """
+    no batch within 0% of 11 servings makes enough.
+    For 11 servings, every ingredient would be short.
+    Let them stray further, or try other measures or a wider --nearby.
+    """
+}
