@@ -28,7 +28,7 @@
 - Of two equally convenient batches, the one nearer to the servings wanted wins, and then the smaller. Nearness is counted in servings, so 2 and 4 are equally near to 3.
 - Of two amounts of an ingredient that take equal effort, the one nearer by ratio wins, and then the smaller.
 - An ingredient that can be weighed or scooped takes the way of less effort, and is weighed if they're equal. Weighing counts as one scoop.
-- With `--at-least`, if the handiest amounts for a size would all be short of the servings wanted, one ingredient takes its handiest amount that isn't. It's the one that adds the least effort to the batch, counting half a scoop for a compromise, then the one that ends up nearer by ratio, and then the first.
+- With `--at-least`, if the handiest amounts for a size would all be short of the servings wanted, one ingredient takes its handiest amount that isn't. It's the one that adds the least effort to the batch, counting half a scoop for a compromise, or the first in the recipe if that's a tie.
 - With `--at-least`, a request can be refused though every ingredient can be measured, because each only comes out short. The refusal says that, and names none (rule 9).
 - A line with an unknown unit, or with none, is refused, so that `2 sticks butter` isn't taken for 2 whole things.
 - A weight, `ml` or `l` may touch its number, in a recipe or an option. A cup or a spoon may not, so `2tbsp` is refused.

@@ -76,10 +76,13 @@ class Scooper:
                         counts=with_more(base.counts, at, 1),
                     ))
 
-    def handiest(self, ideal, stray):
-        """Returns the Way of least effort that's within `stray` of `ideal`, or None."""
+    def handiest(self, ideal, stray, least):
+        """Returns the Way of least effort that's within `stray` of `ideal`, or None. It's no less
+        than `least`, which mustn't be above `ideal`."""
         target = ideal / self.tick
         low, high = whole_range(target, stray)
+        if least:
+            low = max(low, math.ceil(least / self.tick))
         if low > high:
             return None
 

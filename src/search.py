@@ -33,8 +33,9 @@ class Method(NamedTuple):
     stray: Fraction
     scooper: Scooper
 
-    def handiest(self, servings):
-        return self.scooper.handiest(self.per_serving * servings, self.stray)
+    def handiest(self, servings, fewest):
+        ideal, least = self.per_serving * servings, self.per_serving * fewest
+        return self.scooper.handiest(ideal, self.stray, least)
 
     def fits(self, servings):
         return self.scooper.can_measure(self.per_serving * servings, self.stray)
@@ -49,6 +50,12 @@ class Method(NamedTuple):
         amount = self.scooper.round_down(self.per_serving * servings * (1 + self.stray))
         return amount / (self.per_serving * (1 - self.stray))
 
+    def next_enough(self, wanted):
+        """Given that no amount in range is enough for `wanted`, returns the fewest servings for
+        which one is."""
+        amount = self.scooper.round_up(self.per_serving * wanted)
+        return amount / (self.per_serving * (1 + self.stray))
+
 
 class Choice(NamedTuple):
     """How an ingredient is measured in a batch."""
@@ -56,16 +63,23 @@ class Choice(NamedTuple):
     method: Method
     way: Way
 
+    def own_yield(self):
+        return self.way.amount / self.method.per_serving
+
+    def charge(self):
+        return self.way.effort + (COMPROMISE_COST if self.way.stretch > 1 else 0)
+
 
 class Need(NamedTuple):
     """An ingredient, as the methods that the cook has for it. Weighing comes first, to win ties."""
 
     methods: list[Method]
 
-    def handiest(self, servings):
+    def handiest(self, servings, fewest=0):
+        """Leaves out any amount that's too little for `fewest` servings."""
         best = None
         for method in self.methods:
-            way = method.handiest(servings)
+            way = method.handiest(servings, fewest)
             if way and (best is None or way.effort < best.way.effort):
                 best = Choice(method, way)
         return best
@@ -84,6 +98,18 @@ class Need(NamedTuple):
         if self.fits(servings):
             return servings
         return max(method.next_below(servings) for method in self.methods)
+
+
+class Goal(NamedTuple):
+    """The servings wanted, and the range of yields that the cook will accept."""
+
+    wanted: Fraction
+    fewest: Fraction
+    most: Fraction
+    at_least: bool  # Whether some ingredient has to be enough for the servings wanted, too.
+
+    def allows(self, servings):
+        return self.fewest <= servings <= self.most
 
 
 class Batch(NamedTuple):
@@ -144,7 +170,30 @@ def nearest_workable(needs, fit, servings, is_nearby):
     return servings
 
 
-def try_batch(needs, servings, wanted, nearby):
+def nearest_enough(needs, wanted):
+    """Returns the fewest servings, from `wanted` up, at which some ingredient can be enough for
+    `wanted`. From there up, every size that works has a batch that's enough."""
+    if any(need.handiest(wanted, wanted) for need in needs):
+        return wanted
+    return min(method.next_enough(wanted) for need in needs for method in need.methods)
+
+
+def made_enough(needs, choices, servings, wanted):
+    """Given choices that are all short of `wanted`, raises the one that costs least to raise.
+    Returns None if none can be."""
+    raises = [
+        (raised.charge() - choices[at].charge(), at, raised)
+        for at, need in enumerate(needs)
+        if (raised := need.handiest(servings, wanted))
+    ]
+    if not raises:
+        return None
+    _, at, raised = min(raises)
+    return [*choices[:at], raised, *choices[at + 1:]]
+
+
+def try_batch(needs, servings, goal):
+    wanted = goal.wanted
     choices = []
     for need in needs:
         choice = need.handiest(servings)
@@ -152,16 +201,20 @@ def try_batch(needs, servings, wanted, nearby):
             return None
         choices.append(choice)
 
+    if goal.at_least and all(choice.own_yield() < wanted for choice in choices):
+        choices = made_enough(needs, choices, servings, wanted)
+        if choices is None:
+            return None
+
     # If everything strays the same way, these scoops really make a batch of another size. Their
     # effort is less at that size, so this never comes back to a size that it has left.
-    yields = [way.amount / method.per_serving for method, way in choices]
+    yields = [choice.own_yield() for choice in choices]
     actual = clamp(servings, min(yields), max(yields))
-    truest = clamp(actual, wanted * (1 - nearby), wanted * (1 + nearby))
+    truest = clamp(actual, goal.fewest, goal.most)
     if truest != servings:
-        return try_batch(needs, truest, wanted, nearby)
+        return try_batch(needs, truest, goal)
 
-    effort = sum(way.effort + (COMPROMISE_COST if way.stretch > 1 else 0) for _, way in choices)
-    effort *= stretch(servings, wanted) ** YIELD_POWER
+    effort = sum(choice.charge() for choice in choices) * stretch(servings, wanted) ** YIELD_POWER
     return Batch(effort, abs(servings - wanted), servings, choices)
 
 
@@ -183,19 +236,19 @@ def refusal(needs, wanted, request):
 
 def best_batch(request, volumes, step):
     wanted, nearby = exact(request.wanted), exact(request.nearby)
-    needs = list_needs(request.recipe, volumes, step, wanted * (1 + nearby))
+    fewest = wanted if request.at_least else wanted * (1 - nearby)
+    goal = Goal(wanted, fewest, wanted * (1 + nearby), request.at_least)
+    needs = list_needs(request.recipe, volumes, step, goal.most)
     if any(not need.methods for need in needs):
         return refusal(needs, wanted, request)
 
-    def is_nearby(servings):
-        return abs(servings - wanted) <= wanted * nearby
-
+    start = nearest_enough(needs, wanted) if goal.at_least else wanted
     sizes = {
-        nearest_workable(needs, Need.raise_to_fit, wanted, is_nearby),
-        nearest_workable(needs, Need.lower_to_fit, wanted, is_nearby),
+        nearest_workable(needs, Need.raise_to_fit, start, goal.allows),
+        nearest_workable(needs, Need.lower_to_fit, wanted, goal.allows),
         *round_sizes(exact(request.recipe.serves), needs, wanted),
     }
-    batches = [try_batch(needs, size, wanted, nearby) for size in sizes if is_nearby(size)]
+    batches = [try_batch(needs, size, goal) for size in sizes if goal.allows(size)]
     best = min(filter(None, batches), default=None)
     if best is None:
         return refusal(needs, wanted, request)

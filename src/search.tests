@@ -167,6 +167,63 @@ test "of two equally convenient batches that are equally near, the smaller wins"
   expect winner(text + "1 tsp spice", 3, "1 tsp, 2 tsp") == "4"
 }
 
+fn no_fewer(request: Request) -> Request { Request { ..request, at_least: true } }
+
+// Returns the yield and the portions, for a cook who accepts no fewer servings.
+fn enough(text: Str, wanted: u64, measures: Str, nearby_percent: u64 = 0) -> Text {
+  found = find_plan(no_fewer(ask(text, wanted, measures, nearby_percent)))
+  "{numerals.mixed(found.servings)}: {found.lines.map(line => describe(line)).join(", ")}"
+}
+
+test "a batch that's enough may be at either end of its range, but not beyond" {
+  expect enough("serves 40\n1 whole egg", 40, "", 35) == "40: 1"
+  expect enough("serves 54\n1 whole egg", 40, "", 35) == "54: 1"
+  expect enough("serves {each("39.99", "54.01")}\n1 whole egg", 40, "", 35) fails Refusal { .. }
+}
+
+test "a batch that's all short isn't enough, whatever yield it's given" {
+  text = "serves 4\n1 cup rice +-15%\n1 cup beans +-15%"
+  expect enough(text, 9, "1 cup", 35) == "12: 3x1 cup, 3x1 cup"
+  expect enough(text, 9, "1 cup", each(0, 15)) fails Refusal { .. }
+}
+
+test "a batch that's enough is found far from any round size" {
+  // Two eggs are in range up to 11 3/7 servings, but make 8. Three are in range from 9 3/13.
+  expect enough("serves 4\n1 whole egg +-30%", 9, "", 3) == "9 27/100: 3"
+  expect enough("serves 4\n1 whole egg +-30%", 9, "", 2) fails Refusal { .. }
+}
+
+test "more scoops are taken where the handiest would all be short" {
+  text = "serves 4\n1 cup rice +-15%"
+  expect describe(find_plan(ask(text, 9, "1 cup, 1 tbsp")).lines[0]) == "2x1 cup"
+  expect enough(text, 9, "1 cup, 1 tbsp", each(0, 35)) == "9: 2x1 cup 4x1 tbsp"
+}
+
+test "an ingredient is scooped if weighing it would leave the batch short" {
+  request = with_scale(ask("serves 4\n1 cup (100 g) rice +-15%", 9), "100 g")
+  expect describe(find_plan(request).lines[0]) == "2 steps"
+  expect describe(find_plan(no_fewer(request)).lines[0]) == "2x1 cup 1x1/4 cup"
+}
+
+// Each line is a volume in teaspoons that may stray by 20%.
+fn raise_one_of(first: Str, second: Str, measures: Str) -> Text {
+  enough("serves 1\n{first} tsp oil +-20%\n{second} tsp milk +-20%", 1, measures)
+}
+
+test "just one ingredient is raised, the one that adds the least effort" {
+  expect raise_one_of("50", "49", "1 cup, 1 tsp") == "1: 1x1 cup, 1x1 cup 1x1 tsp"
+
+  // The oil adds 0.83 scoops and the milk 0.91, so the milk only wins if it stops being a
+  // compromise.
+  measures = "1 cup, 2 tsp, 1 tsp"
+  expect raise_one_of("49.99", "48.99", measures) == "1: 1x1 cup 1x2 tsp, 1x1 cup"
+  expect raise_one_of("49.99", "49", measures) == "1: 1x1 cup, 1x1 cup 1x1 tsp"
+}
+
+test "of two ingredients that are as easy to raise, the first is" {
+  expect raise_one_of("49", "49", "1 cup, 1 tsp") == "1: 1x1 cup 1x1 tsp, 1x1 cup"
+}
+
 test "a wrong proposal never becomes a plan" {
   proposal = Proposal { servings: Fraction(1), portions: [:items(Nat.from_u64(3))] }
   Search.best_batch.answer_next(:ok(:found(proposal)))
