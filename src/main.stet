@@ -1,4 +1,5 @@
-// spoon [RECIPE] --serves N [--measures LIST] [--scale STEP] [--stray PERCENT] [--nearby PERCENT]
+// spoon [RECIPE] --serves N [--at-least] [--measures LIST] [--scale STEP] [--stray PERCENT]
+//   [--nearby PERCENT]
 import cli
 import glue
 import io
@@ -16,6 +17,7 @@ import ./tolerance { Tolerance }
 data Options {
   recipe: cli.File?,     // the recipe, or else standard input
   serves: Text,          // the servings wanted
+  at_least: Bool,        // never make fewer servings than --serves
   measures: Text?,       // what you own, as in "1 cup, 1/3 cup, 1 tsp, 100 ml"
   scale: Text?,          // the step that your scale reads in, as in "5 g" or "0.1 oz"
   stray: Text = "5%",    // how far an ingredient may stray, unless its line says
@@ -25,6 +27,7 @@ data Options {
 Options is cli.Cli {
   recipe as "RECIPE",
   serves as "-s --serves N",
+  at_least as "--at-least",
   measures as "-m --measures LIST",
   scale as "--scale STEP",
   stray as "--stray PERCENT",
@@ -53,6 +56,8 @@ fn parse_scale(text: Str) -> kitchen.Scale {
 }
 
 fn read_request(options: Options) -> Request {
+  claim if succeeds { result.at_least == options.at_least }
+
   if options.measures is none and options.scale is none {
     fail bad_input("--measures is needed, unless you give --scale (see --help)")
   }
@@ -73,7 +78,7 @@ fn read_request(options: Options) -> Request {
   bytes = io.reader_or_stdin(options.recipe?.path()).read_all() catch e { fail bad_input("{e}") }
   text = bytes.utf8() else fail bad_input("the recipe isn't UTF-8 text")
   written = recipe.parse(text, stray) catch e { fail bad_input(e.message()) }
-  Request { recipe: written, measures, scale, wanted, nearby }
+  Request { recipe: written, measures, scale, wanted, nearby, at_least: options.at_least }
 }
 
 fn find_plan(request: Request) -> Plan {

@@ -533,3 +533,137 @@ test "README.md's shortbread is weighed and scooped as it shows" {
 
     """
 }
+
+const cookies =
+  "serves 24\n2 1/4 cups flour\n1 cup butter\n3/4 cup sugar\n2 whole eggs\n1 tsp vanilla\n"
+
+test "40 cookies are rounded down to 36 if fewer will do" {
+  expect scale(cookies, ["--serves", "40", spoons]) == 0
+  expect Stdout.out == """
+    Makes 36 servings (1 1/2 × the recipe)
+
+    flour    3 1/3 cups      = 3 × 1 cup, 1 × 1/3 cup
+    butter   1 1/2 cups      = 1 × 1 cup, 1 × 1/2 cup
+    sugar    1 cup + 2 tbsp  = 1 × 1 cup, 2 × 1 tbsp
+    eggs     3
+    vanilla  1 1/2 tsp       = 1 × 1 tsp, 1 × 1/2 tsp
+
+    Compromises:
+    - The yield is 10% less than the 40 servings wanted.
+    - flour: about 1.2% less than this batch calls for (5% allowed).
+
+    """
+}
+
+test "at least 40 cookies are rounded up to 48" {
+  expect scale(cookies, ["--serves", "40", spoons, "--at-least"]) == 0
+  expect Stdout.out == """
+    Makes 48 servings (2 × the recipe)
+
+    flour    4 1/2 cups  = 4 × 1 cup, 1 × 1/2 cup
+    butter   2 cups      = 2 × 1 cup
+    sugar    1 1/2 cups  = 1 × 1 cup, 1 × 1/2 cup
+    eggs     4
+    vanilla  2 tsp       = 2 × 1 tsp
+
+    Compromises:
+    - The yield is 20% more than the 40 servings wanted.
+
+    """
+}
+
+test "exactly the servings wanted is enough" {
+  expect scale(cookies, ["--serves", "48", spoons, "--at-least"]) == 0
+  expect Stdout.out == """
+    Makes 48 servings (2 × the recipe)
+
+    flour    4 1/2 cups  = 4 × 1 cup, 1 × 1/2 cup
+    butter   2 cups      = 2 × 1 cup
+    sugar    1 1/2 cups  = 1 × 1 cup, 1 × 1/2 cup
+    eggs     4
+    vanilla  2 tsp       = 2 × 1 tsp
+
+    No compromises.
+
+    """
+}
+
+const batter = "1 whole egg\n1 1/2 cups flour\n1 1/4 cups milk\n1 tbsp sugar\n"
+
+test "a batch that's enough may be as far above as --nearby allows by default" {
+  expect scale("serves 9\n{batter}", ["--serves", "20", spoons, "--at-least"]) == 0
+  expect Stdout.out == """
+    Makes 27 servings (3 × the recipe)
+
+    egg    3
+    flour  4 1/2 cups  = 4 × 1 cup, 1 × 1/2 cup
+    milk   3 3/4 cups  = 3 × 1 cup, 1 × 1/2 cup, 1 × 1/4 cup
+    sugar  3 tbsp      = 3 × 1 tbsp
+
+    Compromises:
+    - The yield is 35% more than the 20 servings wanted.
+
+    """
+}
+
+test "a wider --nearby lets a batch be further above" {
+  expect scale("serves 4\n{batter}", ["-s", "5", spoons, "--nearby", "60%", "--at-least"]) == 0
+  expect Stdout.out == """
+    Makes 8 servings (2 × the recipe)
+
+    egg    2
+    flour  3 cups      = 3 × 1 cup
+    milk   2 1/2 cups  = 2 × 1 cup, 1 × 1/2 cup
+    sugar  2 tbsp      = 2 × 1 tbsp
+
+    Compromises:
+    - The yield is 60% more than the 5 servings wanted.
+
+    """
+}
+
+test "it exits with 1 if no nearby batch makes enough" {
+  expect scale("serves 4\n{batter}", ["-s", "5", spoons, "--nearby", "10%", "--at-least"]) == 1
+  expect complained("spoon: no batch within 10% of 5 servings makes enough.\n")
+  expect complained("closely enough:\n- egg: 1 1/4 (5% allowed)\nLet")
+}
+
+test "a batch that's enough may be weighed" {
+  text = "serves 8\n225 g butter\n1 cup (200 g) sugar\n4 whole eggs\n250 g flour\n"
+  expect scale(text, ["--serves", "11", spoons, "--scale", "5 g", "--at-least"]) == 0
+  expect Stdout.out == """
+    Makes 12 servings (1 1/2 × the recipe)
+
+    butter  340 g  = on the scale
+    sugar   300 g  = on the scale
+    eggs    6
+    flour   375 g  = on the scale
+
+    Compromises:
+    - The yield is about 9.1% more than the 11 servings wanted.
+    - butter: about 0.7% more than this batch calls for (5% allowed).
+
+    """
+}
+
+test "an ingredient may be short in a batch that's enough" {
+  text = "serves 4\n2 whole eggs\n1 cup milk\n1/4 cup butter +-15%\n"
+  expect scale(text, ["--serves", "6", "--measures", "1 cup, 1/2 cup, 1/3 cup", "--at-least"]) == 0
+  expect Stdout.out == """
+    Makes 6 servings (1 1/2 × the recipe)
+
+    eggs    3
+    milk    1 1/2 cups  = 1 × 1 cup, 1 × 1/2 cup
+    butter  1/3 cup     = 1 × 1/3 cup
+
+    Compromises:
+    - butter: about 11.1% less than this batch calls for (15% allowed).
+
+    """
+}
+
+test "a batch that really makes 8 is refused if at least 9 are wanted" {
+  text = "serves 4\n1 cup rice +-15%\n1 cup beans +-15%\n"
+  expect scale(text, ["-s", "9", "-m", "1 cup", "--nearby", "0%", "--at-least"]) == 1
+  expect complained("makes enough.\nFor 9 servings, every ingredient would be short.\nLet")
+}

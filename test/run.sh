@@ -19,6 +19,13 @@ test "$code" = 1
 test ! -s out
 grep -qF 'egg: 2/9' err
 
+# --at-least is in the help, and takes no value.
+"$PROGRAM" --help | grep -q -e '--at-least  *never make fewer servings'
+code=0
+printf 'serves 2\n1 whole egg\n' | "$PROGRAM" -s 2 -m "$measures" --at-least=2 2> err || code=$?
+test "$code" = 2
+grep -qF "doesn't take a value" err
+
 # Numbers far beyond 64 bits stay exact.
 zeros=000000000000000000000000000000
 printf 'serves 1\n3 whole eggs\n1 cup milk\n' | "$PROGRAM" -s "1$zeros" -m "$measures" > out
