@@ -44,13 +44,13 @@ test "an amount strays only when that saves enough" {
   expect measure_out("7/9 whole egg +-30%") == "1"
 }
 
-// Returns the names in the refusal.
-fn stuck_in(request: Request) -> List<Text> {
+// Returns the names in the refusal, or none if there's a batch.
+fn stuck_in(request: Request) -> List<Text>? {
   _ = find_plan(request) catch Refusal(refused) {
     return refused.stuck().map(ingredient => copy ingredient.name)
   }
 
-  []
+  none
 }
 
 test "the ingredients that can't be measured are named" {
@@ -339,6 +339,28 @@ fn works(written: [Written], spoons: [Spoon], step: Step?, top: Int, bottom: Int
   }))
 }
 
+// Says whether the scale is no less than the one asked for, and lets some ingredient have all that
+// the one asked for calls for.
+fn can_be_enough(
+  written: [Written],
+  spoons: [Spoon],
+  step: Step?,
+  scale: Scale,
+  asked: Scale,
+) -> Bool {
+  (top, bottom) = scale
+  not is_smaller(scale, asked) and written.any(each => each.means(spoons, step).any(means => {
+    most = 2 * means.amount * top / bottom
+    fewest = fewest_scoops(means.sizes, most)
+    any amount in 0..=most {
+      gap = (amount * bottom - means.amount * top).abs()
+      fewest[amount] is not none
+        and 100 * gap <= each.stray * means.amount * top
+        and amount * asked.1 >= means.amount * asked.0
+    }
+  }))
+}
+
 test "a request is refused just when no nearby batch works, and names just what's stuck" (
   written: [Written; 3],
   spoons: [Spoon; 2],
@@ -347,9 +369,11 @@ test "a request is refused just when no nearby batch works, and names just what'
   wanted: Count,
   nearby: Percent,
 ) {
-  // If any scale works, so does the lowest one that's nearby, or else one at which some amount has
+  at_least = each(false, true)
+
+  // If any scale works, so does the lowest one that's allowed, or else one at which some amount has
   // just come into an ingredient's range.
-  var scales: List<(Int, Int)> = [(wanted * (100 - nearby), serves * 100)]
+  var scales: List<(Int, Int)> = [(wanted * (100 - nearby), serves * 100), (wanted, serves)]
   var text = "serves {serves}"
   for at, each in written {
     text.add(each.line(at))
@@ -363,14 +387,17 @@ test "a request is refused just when no nearby batch works, and names just what'
   is_workable = scales.any(((top, bottom)) => {
     100 * (top * serves - wanted * bottom).abs() <= nearby * wanted * bottom
       and works(written, spoons, step, top, bottom)
+      and (not at_least or can_be_enough(written, spoons, step, (top, bottom), (wanted, serves)))
   })
 
-  request = with_step(ask(text, u64(wanted), list_spoons(spoons), u64(nearby)), step)
+  asked = with_step(ask(text, u64(wanted), list_spoons(spoons), u64(nearby)), step)
+  request = Request { ..asked, at_least }
   if is_workable {
     expect find_plan(request).lines.size == 3
   } else {
     stuck = [0, 1, 2].filter(at => not works([written[at]], spoons, step, wanted, serves))
-    expect not stuck.is_empty() and stuck_in(request) == stuck.map(at => "x{at}")
+    expect at_least or not stuck.is_empty()
+    expect stuck_in(request) == stuck.map(at => "x{at}")
   }
 }
 
@@ -386,13 +413,17 @@ type Case {
   parts: Parts,
   serves: Count,
   wanted: Count,
+  at_least: Bool,
 }
 
 fn Case.request(self, nearby: Percent) -> Request {
   var text = "serves {@serves}"
   for at, each in @written { text.add(each.line(at, @parts)) }
   measures = @spoons.map(spoon => "{spoon}/{@parts} tsp").join(", ")
-  with_step(ask(text, u64(@wanted), measures, u64(nearby)), @step)
+  Request {
+    ..with_step(ask(text, u64(@wanted), measures, u64(nearby)), @step),
+    at_least: @at_least,
+  }
 }
 
 fn Case.servings(self, scale: Scale) -> Fraction { Fraction(u64(scale.0 * @serves), u64(scale.1)) }
@@ -431,6 +462,7 @@ fn Case.is_allowed(self, scale: Scale, nearby: Percent) -> Bool {
   (top, bottom) = scale
   100 * (top * @serves - @wanted * bottom).abs() <= nearby * @wanted * bottom
     and works(@written, @spoons, @step, top, bottom)
+    and (not @at_least or can_be_enough(@written, @spoons, @step, scale, (@wanted, @serves)))
 }
 
 type Way { means: Means, amount: Int, effort: Fraction, stretch: Fraction }
@@ -442,8 +474,8 @@ fn Way.rank(self) -> [Fraction; 4] {
 // Returns the scale for which this way would be exact.
 fn Way.own_scale(self) -> Scale { (@amount, @means.amount) }
 
-// Returns the way of least effort, and weighs if that's a tie.
-fn Case.handiest(self, each: Written, scale: Scale) -> Way {
+// Returns every way that's in range, from the least effort up. Weighing comes first in a tie.
+fn Case.ways(self, each: Written, scale: Scale) -> List<Way> {
   var ways = List<Way>()
   for means in each.means(@spoons, @step) {
     ideal = means.amount * scale.0
@@ -459,13 +491,39 @@ fn Case.handiest(self, each: Written, scale: Scale) -> Way {
   }
 
   ways.sort_with((a, b) => is_better(a.rank(), b.rank()))
-  ways[0]
+  ways
 }
 
-// Returns the least effort for this ingredient, and half a scoop more if that way isn't exact.
-fn Case.charge(self, each: Written, scale: Scale) -> Fraction {
-  way = @handiest(each, scale)
-  if way.stretch.equals(Fraction(1)) { way.effort } else { way.effort.plus(Fraction(1, 2)) }
+// Adds up the ways' efforts, and half a scoop more for each that isn't exact.
+fn charge(ways: [Way]) -> Fraction {
+  var total = Fraction(0)
+  for way in ways {
+    total = total.plus(way.effort)
+    if not way.stretch.equals(Fraction(1)) { total = total.plus(Fraction(1, 2)) }
+  }
+
+  total
+}
+
+fn Case.is_enough(self, way: Way) -> Bool { not is_smaller(way.own_scale(), (@wanted, @serves)) }
+
+// Returns each ingredient's handiest way. If that isn't enough, returns the most convenient batch
+// in which one of them has its handiest way that is.
+fn Case.batch(self, scale: Scale) -> List<Way> {
+  handiest = @written.map(each => @ways(each, scale)[0])
+  if not @at_least or handiest.any(way => @is_enough(way)) { return handiest }
+
+  var batches = List<List<Way>>()
+  for at, each in @written {
+    if @ways(each, scale).first_where(way => @is_enough(way)) is some(raised) {
+      var batch = copy handiest
+      batch[at] = raised
+      batches.push(batch)
+    }
+  }
+
+  batches.sort_with((a, b) => charge(a).is_below(charge(b)))
+  batches[0]
 }
 
 fn is_smaller(a: Scale, b: Scale) -> Bool { a.0 * b.1 < b.0 * a.1 }
@@ -473,7 +531,7 @@ fn is_smaller(a: Scale, b: Scale) -> Bool { a.0 * b.1 < b.0 * a.1 }
 // While everything strays the same way, moves the scale until something is exact or it's at the
 // edge of nearby.
 fn Case.settled(self, scale: Scale, nearby: Percent) -> Scale {
-  var stops: List<Scale> = @written.map(each => @handiest(each, scale).own_scale())
+  var stops: List<Scale> = @batch(scale).map(way => way.own_scale())
   is_short = stops.all(made => is_smaller(made, scale))
   if not is_short and not stops.all(made => is_smaller(scale, made)) { return scale }
 
@@ -494,8 +552,7 @@ fn weighed(cost: Fraction, a: Fraction, b: Fraction, power: Int) -> Fraction {
 
 // Returns a batch's effort, its distance from the servings wanted, and its servings.
 fn Case.rank(self, scale: Scale) -> [Fraction; 3] {
-  var total = Fraction(0)
-  for each in @written { total = total.plus(@charge(each, scale)) }
+  total = charge(@batch(scale))
   servings = @servings(scale)
   wanted = Fraction(u64(@wanted))
   [weighed(total, servings, wanted, 3), servings.distance(wanted), servings]
@@ -516,8 +573,9 @@ fn expect_models_choice(case: Case, nearby: Percent) {
   if scales.first() is some(best) {
     found = find_plan(request)
     expect numerals.mixed(found.servings) == numerals.mixed(case.servings(best))
+    ways = case.batch(best)
     for at, line in found.lines {
-      way = case.handiest(case.written[at], best)
+      way = ways[at]
       expect (line.portion is :steps(_, _)) == way.means.is_weighed
       expect line.amount.over(line.written.amount)
         .equals(Fraction(u64(way.amount), u64(way.means.amount)))
@@ -525,18 +583,20 @@ fn expect_models_choice(case: Case, nearby: Percent) {
   } else {
     stuck = [0, 1, 2].first_items(case.written.size)
       .filter(at => not works([case.written[at]], case.spoons, case.step, case.wanted, case.serves))
-    expect not stuck.is_empty() and stuck_in(request) == stuck.map(at => "x{at}")
+    expect case.at_least or not stuck.is_empty()
+    expect stuck_in(request) == stuck.map(at => "x{at}")
   }
 }
 
 test "the batch that wins is the model's" (case: Case, nearby: Percent) {
-  expect_models_choice(case, nearby)
+  expect_models_choice(Case { ..case, at_least: each(false, true) }, nearby)
 }
 
 // Drawn values lean toward the ends of their ranges, where there's seldom much to choose between.
 test "the batch that wins is the model's, on evenly spread cases" {
   var rng = random.new(each(0..10))
   has_scale = each(false, true)
+  at_least = each(false, true)
   forms: List<Form> = if has_scale {
     [:whole, :volume, :weight, :both, :both]
   } else {
@@ -558,8 +618,35 @@ test "the batch that wins is the model's, on evenly spread cases" {
       parts: 1 + rng.below(6),
       serves: 1 + rng.below(12),
       wanted: 1 + rng.below(12),
+      at_least,
     }
 
     expect_models_choice(case, rng.below(41))
+  }
+}
+
+// With wide tolerances and little room to move, the handiest amounts are often all short.
+test "the batch that wins is the model's, where it takes more scoops to make enough" {
+  var rng = random.new(each(0..10))
+  forms: List<Form> = [:whole, :volume, :volume, :both]
+  for _ in 0..40 {
+    written = List.filled_by(1 + rng.below(3), _ => Written {
+      form: forms[rng.below(forms.size)],
+      amount: 1 + rng.below(12),
+      grams: 1 + rng.below(12),
+      stray: 15 + rng.below(26),
+    })
+
+    case = Case {
+      written,
+      spoons: [1 + rng.below(2), 3 + rng.below(6), 6 + rng.below(11)],
+      step: 3 + rng.below(3),
+      parts: 1,
+      serves: 4 + rng.below(9),
+      wanted: 4 + rng.below(9),
+      at_least: true,
+    }
+
+    expect_models_choice(case, rng.below(16))
   }
 }
