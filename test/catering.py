@@ -17,4 +17,5 @@ for seed in range(30):
     )
     wanted, stray = rng.randint(1, 9) * 10 ** rng.randint(2, 6), rng.choice([1, 5, 25])
     command = [os.environ["PROGRAM"], "-s", str(wanted), "-m", measures, "--stray", f"{stray}%"]
-    subprocess.run(command, input=RECIPE.encode(), stdout=subprocess.DEVNULL, check=True, timeout=30)
+    for args in [command, [*command, "--at-least"]]:
+        subprocess.run(args, input=RECIPE.encode(), stdout=subprocess.DEVNULL, check=True, timeout=30)

@@ -66,7 +66,7 @@ def check_real_yield(ending, made, own_yields):
         assert "Every ingredient" not in ending
 
 
-def check_output(output, ingredients, serves, wanted, owned, step, nearby):
+def check_output(output, ingredients, serves, wanted, owned, step, nearby, at_least):
     heading, table, ending = output.split("\n\n")
     notes = {re.match(r"- (The yield|\w+)", line)[1]: line for line in ending.splitlines()[1:]}
     assert ending.startswith("Compromises:" if notes else "No compromises.")
@@ -102,6 +102,8 @@ def check_output(output, ingredients, serves, wanted, owned, step, nearby):
     assert max(shares) >= 1 or made == wanted * Fraction(100 - nearby, 100)
     assert min(shares) <= 1 or made == wanted * Fraction(100 + nearby, 100)
     check_real_yield(ending, made, [made * share for share in shares])
+    if at_least:
+        assert made >= wanted and made * max(shares) >= wanted and "at most" not in ending
 
 
 def can_make(ideal, stray, sizes):
@@ -121,9 +123,10 @@ def can_measure(kind, ideal, stray, owned, step):
     return can_make(ideal, stray, [1] if kind == "whole" else map(volume, owned))
 
 
-def check_refusal(message, ingredients, serves, wanted, owned, step, nearby):
-    heading, _, *listed, advice = message.replace("\nA weight", " A weight").splitlines()
-    assert re.fullmatch(rf"spoon: no batch within {nearby}% of {wanted} servings? works\.", heading)
+def check_refusal(message, ingredients, serves, wanted, owned, step, nearby, at_least):
+    heading, reason, *listed, advice = message.replace("\nA weight", " A weight").splitlines()
+    goal = "makes enough" if at_least else "works"
+    assert re.fullmatch(rf"spoon: no batch within {nearby}% of {wanted} servings? {goal}\.", heading)
 
     stuck = []
     for name, amounts, stray in ingredients:
@@ -131,7 +134,8 @@ def check_refusal(message, ingredients, serves, wanted, owned, step, nearby):
         if not any(can_measure(kind, ideal, stray, owned, step) for kind, ideal in ideals.items()):
             stuck.append((name, amounts.split(" (")[0].split()[-1], ideals, stray))
 
-    assert stuck
+    assert stuck or at_least
+    assert reason.endswith("closely enough:" if stuck else "every ingredient would be short.")
     for (name, unit, ideals, stray), line in zip(stuck, listed, strict=True):
         told = re.fullmatch(rf"- {name}: (.+) \({stray}% allowed\)", line)[1]
         kind, ideal = next(iter(ideals.items()))
@@ -156,7 +160,7 @@ def draw_any_amounts(rng):
     return rng.choice([f"{rng.choice(COUNTS)} whole", scooped, weighed, *both])
 
 
-def try_recipe(rng, nearby, has_all_units):
+def try_recipe(rng, nearby, has_all_units, at_least):
     """Returns the batch that the program printed, or "" if it found none."""
     serves, wanted = rng.randint(1, 12), rng.randint(1, 40)
     measures = MEASURES + METRIC_MEASURES if has_all_units else MEASURES
@@ -175,24 +179,26 @@ def try_recipe(rng, nearby, has_all_units):
         command += ["--scale", step]
     if nearby != DEFAULT_NEARBY:
         command += ["--nearby", f"{nearby}%"]
+    if at_least:
+        command += ["--at-least"]
     run = subprocess.run(command, input=recipe, capture_output=True, encoding="utf-8")
     try:
         if run.returncode == 1:
             assert run.stdout == "" and "no batch" in run.stderr
-            check_refusal(run.stderr, ingredients, serves, wanted, owned, step, nearby)
+            check_refusal(run.stderr, ingredients, serves, wanted, owned, step, nearby, at_least)
             return ""
         assert run.returncode == 0
-        check_output(run.stdout, ingredients, serves, wanted, owned, step, nearby)
+        check_output(run.stdout, ingredients, serves, wanted, owned, step, nearby, at_least)
         return run.stdout
     except Exception:
         print(command, recipe, run.stdout, run.stderr, sep="\n")
         raise
 
 
-def try_recipes(seeds, nearby_choices, has_all_units=False):
+def try_recipes(seeds, nearby_choices, has_all_units=False, at_least=False):
     def try_seed(seed):
         nearby = nearby_choices[seed % len(nearby_choices)]
-        return try_recipe(random.Random(seed), nearby, has_all_units)
+        return try_recipe(random.Random(seed), nearby, has_all_units, at_least)
 
     with ThreadPoolExecutor(4) as pool:
         return list(pool.map(try_seed, seeds))
@@ -213,3 +219,8 @@ assert batches.count("") >= 20, "too few recipes with weights were refused to sh
 for words in ["g  ", "oz  ", "ml  ", "really makes"]:
     count = sum(words in batch for batch in batches)
     assert count >= 5, f"only {count} batches said {words}, which is too few to show much"
+
+# These requests include some above that were told "at most".
+batches = try_recipes(range(200, 500), [0, 1, 5], at_least=True)
+batches += try_recipes(range(500, 600), [0, DEFAULT_NEARBY], has_all_units=True, at_least=True)
+assert 50 <= batches.count("") <= 300, "too few were refused, or too few weren't, to show much"
