@@ -650,3 +650,23 @@ test "the batch that wins is the model's, where it takes more scoops to make eno
     expect_models_choice(case, rng.below(16))
   }
 }
+
+// Only about one random case in 10,000 tells these rules from raising to the size that's tried.
+test "an ingredient is only raised to the servings wanted, and only if all are short of those" {
+  (lines, spoons, serves, wanted) = each(
+    ([(9, 30), (5, 25), (9, 30)], [9, 5, 5], 10, 11),
+    ([(11, 10), (12, 20), (7, 40)], [1, 16, 9], 12, 10),
+  )
+  written = lines.map(((amount, stray)) => Written { form: :volume, amount, grams: 1, stray })
+  case = Case {
+    written,
+    spoons: [spoons[0], spoons[1], spoons[2]],
+    step: none,
+    parts: 1,
+    serves,
+    wanted,
+    at_least: true,
+  }
+
+  expect_models_choice(case, 35)
+}
