@@ -79,6 +79,10 @@ pub type Plan {
   // makes fewer. Nor does it really: some ingredient has all that so many servings call for.
   claim if @request.at_least { not is_less(@servings, @request.wanted) }
   claim if @request.at_least {
+    any line in @lines { not is_less(line.amount, line.ideal) }
+  }
+
+  claim if @request.at_least {
     any line in @lines { is_enough(line, @request) }
   }
 
@@ -88,6 +92,15 @@ pub spec fn is_enough(line: Line, request: Request) -> Bool {
   serves = request.recipe.serves
   line.amount.top() * written.bottom() * request.wanted.bottom() * serves.top()
     >= line.amount.bottom() * written.top() * request.wanted.top() * serves.bottom()
+}
+
+// What isn't short in a batch of at least the servings wanted is enough for them.
+proof fn not_short_is_enough(line: Line, request: Request, servings: Positive) {
+  claim if is_scaled(line, request.recipe.serves, servings)
+      and not is_less(servings, request.wanted)
+      and not is_less(line.amount, line.ideal) {
+    is_enough(line, request)
+  }
 }
 
 spec fn is_less(a: Fraction, b: Fraction) -> Bool { a.top() * b.bottom() < b.top() * a.bottom() }
@@ -168,6 +181,12 @@ pub fn Plan.checked(request: Request, proposal: Proposal) -> Plan {
   if has_truer_yield(request, proposal.servings, lines) { fail Flaw.not_the_actual_yield }
   if request.at_least and (proposal.servings.is_below(request.wanted) or are_all_short(lines)) {
     fail Flaw.too_few_servings
+  }
+
+  prove every line in lines {
+    if request.at_least and not is_less(line.amount, line.ideal) { is_enough(line, request) }
+  } by {
+    not_short_is_enough(line, request, proposal.servings)
   }
 
   Plan { request, servings: proposal.servings, lines }

@@ -66,6 +66,10 @@ pub fn Refusal.checked(request: Request, portions: [Portion?]) -> Refusal {
       if lines[done] is none { has_no_plain_way(earlier, request) }
     }
 
+    invariant every each in lines {
+      if each is some(line) { line.is_short() == not is_enough(line, request) }
+    }
+
     if portions[at] is some(portion) {
       lines.push(plan.checked_line(request, request.wanted, ingredient, portion))
     } else {
