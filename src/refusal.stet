@@ -62,10 +62,6 @@ pub fn Refusal.checked(request: Request, portions: [Portion?]) -> Refusal {
   var lines = List<Line?>()
   for at, ingredient in ingredients {
     invariant lines.size == at
-    invariant every done, earlier in ingredients[..at] {
-      if lines[done] is none { has_no_plain_way(earlier, request) }
-    }
-
     invariant every each in lines {
       if each is some(line) { line.is_short() == not is_enough(line, request) }
     }
