@@ -28,7 +28,24 @@ The "Makes" line stays within `--nearby`, even if the scoops really make a batch
 
 An ingredient's own yield is the number of servings for which its printed amount would be exact. "At most" gives the largest of those, and "at least" the smallest.
 
-It exits with 1 if no nearby batch works, and names the ingredients in the way. 2 means bad input, 3 lost output, and 4 that the search failed. If the search runs out of memory, it stops with 101.
+It exits with 1 if no nearby batch works, and names any ingredients in the way. 2 means bad input, 3 lost output, and 4 that the search failed. If the search runs out of memory, it stops with 101.
+
+## Never too few
+With `--at-least`, the servings in `--serves` are the fewest that you'll accept. `--nearby` still limits how far above them the yield may be, so this allows from 40 to 54 servings. Without `--at-least`, it would make 36.
+
+    $ tmp/main recipes/cookies.txt --serves 40 --at-least --measures "1 cup, 1/2 cup, 1/3 cup, 1/4 cup, 1 tbsp, 1 tsp, 1/2 tsp, 1/4 tsp"
+    Makes 48 servings (2 × the recipe)
+
+    flour    4 1/2 cups  = 4 × 1 cup, 1 × 1/2 cup
+    butter   2 cups      = 2 × 1 cup
+    sugar    1 1/2 cups  = 1 × 1 cup, 1 × 1/2 cup
+    eggs     4
+    vanilla  2 tsp       = 2 × 1 tsp
+
+    Compromises:
+    - The yield is 20% more than the 40 servings wanted.
+
+An ingredient may still stray either way, as far as you allow. But a batch in which every ingredient is short of the servings wanted isn't enough, whatever its "Makes" line would say. You get more scoops or a larger batch instead. If there's no way to make enough within `--nearby`, it exits with 1.
 
 ## Your kitchen
 `--measures` lists what you scoop with, in `cups`, `tbsp`, `tsp`, `ml` or `l`. Any volume can be scooped with any measure. An amount is printed in ml if all its scoops are of measures in `ml` or `l`, and otherwise in cups and spoons.
@@ -84,6 +101,8 @@ An amount that's written like a size or a brand is taken as part of the name, an
 ## How it chooses
 The search is in Python, on its `fractions` module. It tries the servings wanted, the nearest batch that works on each side of them, and the nearest few that are whole servings or half recipes, or that use whole ingredients exactly. If every ingredient of a batch strays the same way, it tries the size that those amounts really make in its place, or the closest that's nearby. It prints the one with the fewest scoops, after a penalty for each compromise. Straying by 5% has to save about one in six of that ingredient's scoops, and missing the servings by 10% about a quarter of them all.
 
+With `--at-least`, it tries no size below the servings wanted, and a size only works if it can be enough. Where the handiest amounts would all be short of the servings wanted, it raises the one ingredient that adds the least effort.
+
 Weighing counts as one scoop. An ingredient that can be weighed or scooped takes the way of less effort, and is weighed if they're equal.
 
 An ordinary recipe takes a fraction of a second, even for a catering batch. The search has no time limit, and these can take from half a minute to far longer:
@@ -100,6 +119,7 @@ Nothing is proved about the Python. Its answer is checked on every run, and it's
 - Every ingredient is there, and is within its allowed range for the batch that's made.
 - The yield for the "Makes" line is within `--nearby` of the servings wanted.
 - If every ingredient is short, that yield is the lowest that `--nearby` allows, and if every one is over, it's the highest.
+- With `--at-least`, that yield is no less than the servings wanted, and at least one ingredient has all that it calls for. So that ingredient is enough for the servings wanted, though the others may be short.
 
 The proofs go on to the text, as a cook would read it (src/reading.stet):
 - Every ingredient has a row. Its amount is written exactly, and in digits alone if it won't divide.
@@ -112,7 +132,8 @@ The proofs go on to the text, as a cook would read it (src/reading.stet):
 - The "Makes" line, a table that's laid out from all the rows, and the section on compromises are each printed whole.
 
 A refusal is checked on every run too. It's proved that in any that passes, for the servings wanted:
-- At least one ingredient is blamed, and every one that isn't can be measured.
+- Every ingredient that isn't blamed can be measured.
+- At least one is blamed, unless you gave `--at-least` and every amount that the search found is short. That no larger amount would do is only tested.
 - None is blamed that the search found a way to measure.
 - If a blamed ingredient won't divide, no whole number of it is in range.
 - If it has a weight and you own a scale, no number of steps is in range.
@@ -124,5 +145,5 @@ These proofs start from the recipe and the options as they were read. They end a
 - Reading the recipe and the options, which includes the sizes of `kg` and `lb`.
 - Lining up the cells, that each listed compromise and blamed ingredient gets its line, the words and numbers in the other notes and in a refusal, the choice of "serving" or "servings", when an amount is printed in ml, that fractions are in their lowest terms, and that decimals have no trailing zeros. A script reads the rules back from the printed batches and refusals of random recipes.
 - That no printed name holds a number, except in the three forms above. Every name is checked on every run, but the check itself is only tested.
-- That a request is only refused if no nearby batch works, that a refusal names just the ingredients that can't be measured, and that each amount takes the least effort, whether weighed or scooped. All three are compared with brute force on small cases, which also shows that good answers pass the checks.
+- That a request is only refused if no nearby batch works (or, with `--at-least`, is enough), that a refusal names just the ingredients that can't be measured, and that each amount takes the least effort, whether weighed or scooped. All three are compared with brute force on small cases, which also shows that good answers pass the checks.
 - Which of the workable batches is chosen. That's compared with a plain model on small cases, and each way to break a tie has an example.

@@ -534,8 +534,7 @@ test "README.md's shortbread is weighed and scooped as it shows" {
     """
 }
 
-const cookies =
-  "serves 24\n2 1/4 cups flour\n1 cup butter\n3/4 cup sugar\n2 whole eggs\n1 tsp vanilla\n"
+const cookies: Str = embed "../recipes/cookies.txt"
 
 test "40 cookies are rounded down to 36 if fewer will do" {
   expect scale(cookies, ["--serves", "40", spoons]) == 0
