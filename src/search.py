@@ -34,8 +34,8 @@ class Method(NamedTuple):
     scooper: Scooper
 
     def handiest(self, servings, fewest):
-        ideal, least = self.per_serving * servings, self.per_serving * fewest
-        return self.scooper.handiest(ideal, self.stray, least)
+        least = self.per_serving * fewest if fewest else 0
+        return self.scooper.handiest(self.per_serving * servings, self.stray, least)
 
     def fits(self, servings):
         return self.scooper.can_measure(self.per_serving * servings, self.stray)
