@@ -111,7 +111,7 @@ An ordinary recipe takes a fraction of a second, even for a catering batch. The 
 - a measure that's minute beside the others, as in `1 cup, 0.00001 tsp`.
 
 ## What's proved
-Nothing is proved about the Python. Its answer is checked on every run, and it's proved that any batch that passes keeps these rules, and that no other is printed:
+The proofs start from the recipe and the options as they were read. Nothing is proved about the search, which is in Python. Its answer is checked on every run, and it's proved that a batch is only printed if it keeps these rules:
 - Ingredients that won't divide come in whole numbers.
 - Only your measures are used, and the scoops add up to exactly the ingredient's amount.
 - Nothing is weighed unless you own a scale, and then it's one or more whole steps of that scale.
@@ -119,27 +119,24 @@ Nothing is proved about the Python. Its answer is checked on every run, and it's
 - Every ingredient is there, and is within its allowed range for the batch that's made.
 - The yield for the "Makes" line is within `--nearby` of the servings wanted.
 - If every ingredient is short, that yield is the lowest that `--nearby` allows, and if every one is over, it's the highest.
-- With `--at-least`, that yield is no less than the servings wanted, and at least one ingredient has all that it calls for. So that ingredient is enough for the servings wanted, though the others may be short.
+- With `--at-least`, that yield is no less than the servings wanted, and at least one ingredient is enough for it. That may be just the salt, while the others are short within their ranges.
 
-The proofs go on to the text, as a cook would read it (src/reading.stet):
+These are proved of a batch's text, as a cook would read it (src/reading.stet):
 - Every ingredient has a row. Its amount is written exactly, and in digits alone if it won't divide.
 - The scoops in a row name your measures, and add up to exactly the amount in that row.
 - A row only says "on the scale" if you own one. Its amount is then in that scale's unit, and is exactly one or more whole steps.
 - The "Makes" line gives the very yield that the amounts were worked out for.
-- The yield, and each ingredient, is on the list of compromises just when it isn't exact. "No compromises" is said just when everything is exact.
-- The compromises end with what the batch really makes just when every ingredient is short, or every one is over, and it's never listed anywhere else.
+- It says "No compromises" if everything is exact, and never otherwise.
+- You're told of every compromise. It's proved that the program finds each yield or amount that isn't exact, and no other. Printing a note for each is only tested.
+- The compromises end with what the batch really makes if every ingredient is short, or every one is over, and never otherwise.
 - That line's figure is true: some ingredient is exact for it, and none would make more than an "at most", or less than an "at least".
-- The "Makes" line, a table that's laid out from all the rows, and the section on compromises are each printed whole.
+- The "Makes" line, the table and the section on compromises are each printed whole. Laying out the rows as that table is only tested.
 
-A refusal is checked on every run too. It's proved that in any that passes, for the servings wanted:
-- Every ingredient that isn't blamed can be measured.
+A refusal is checked on every run too, but only at the servings wanted. That no other nearby batch would do is only tested, and so is printing the refusal. These are proved of the ingredients that it blames:
+- Every ingredient that can't be measured is blamed.
 - At least one is blamed, unless you gave `--at-least` and every amount that the search found is short. That no larger amount would do is only tested.
 - None is blamed that the search found a way to measure.
-- If a blamed ingredient won't divide, no whole number of it is in range.
-- If it has a weight and you own a scale, no number of steps is in range.
-- If it has a volume, no number of scoops of any one measure is in range. That no mix of measures would do is only tested.
-
-These proofs start from the recipe and the options as they were read. They end at each row's cells, the "Makes" line, the "really makes" line, and the lists of compromises and of blamed ingredients.
+- None is blamed that could be counted, weighed on your scale, or scooped with just one of your measures. That no mix of measures would do is only tested.
 
 ## What's only tested
 - Reading the recipe and the options, which includes the sizes of `kg` and `lb`.
