@@ -666,3 +666,54 @@ test "a batch that really makes 8 is refused if at least 9 are wanted" {
   expect scale(text, ["-s", "9", "-m", "1 cup", "--nearby", "0%", "--at-least"]) == 1
   expect complained("makes enough.\nFor 9 servings, every ingredient would be short.\nLet")
 }
+
+test "a fraction that may have lost its space is refused" {
+  expect scale("serves 4\n1 whole egg\n11/2 cups flour\n", ["--serves", "8", spoons]) == 2
+  expect complained("line 3: ") and complained("space")
+}
+
+test "a point that may mark thousands is refused" {
+  amount = each("1.500 g", "12 cups (1.500 g)")
+  expect scale("serves 4\n{amount} flour\n", ["--serves", "8", "--scale", "1 g"]) == 2
+  expect complained("line 2: ") and complained("thousands")
+}
+
+test "amounts that only look like the doubtful ones are scaled" {
+  text = """
+    serves 4
+    3/2 cups milk +-0%
+    11/16 cup sugar +-0%
+    1.500 kg flour
+    1.5 g yeast
+    0.625 ml almond extract
+    """
+  measures = "1 cup, 1/4 cup, 1 tbsp, 1/4 tsp"
+  expect scale(text, ["--serves", "8", "--measures", measures, "--scale", "1 g"]) == 0
+  expect Stdout.out == """
+    Makes 8 servings (2 × the recipe)
+
+    milk            3 cups          = 3 × 1 cup
+    sugar           1 cup + 6 tbsp  = 1 × 1 cup, 1 × 1/4 cup, 2 × 1 tbsp
+    flour           3000 g          = on the scale
+    yeast           3 g             = on the scale
+    almond extract  1/4 tsp         = 1 × 1/4 tsp
+
+    No compromises.
+
+    """
+}
+
+test "no number is doubtful in an option, a tolerance, a size or the serves line" {
+  text = "serves 11/2\n2.5 ml rum +-11/2%\n2.5 g 11/2-inch chillies\n"
+  options: List<Str> = ["-s", "22/2", "-m", "1.250 ml, 21/2 tsp", "--scale", "1.250 g"]
+  expect scale(text, options + ["--stray", "11/2%", "--nearby", "11/2%"]) == 0
+  expect Stdout.out == """
+    Makes 11 servings (2 × the recipe)
+
+    rum                 5 ml  = 4 × 1 1/4 ml
+    11/2-inch chillies  5 g   = on the scale
+
+    No compromises.
+
+    """
+}
