@@ -241,3 +241,74 @@ test "every way to write one number is judged, at either end of a name" {
     }
   }
 }
+
+// Each place where a line may have an amount. N stands for it, U for its unit, and O for a unit of
+// the other kind. `added` is how many of that unit are added to it.
+table Place     | text: Str            | added: u64 {
+  alone         | "N"                  | 0
+  first_term    | "N + 1 U"            | 1
+  last_term     | "1 U + 1 U plus N"   | 2
+  first_amount  | "N (1 O)"            | 0
+  second_amount | "1 O (N)"            | 0
+  second_sum    | "1 O + 1 O(1 U + N)" | 1
+}
+
+// Expects the number to be read as `value` in this unit, wherever it stands. If it may mean
+// something else, it expects a refusal that mentions `doubt` instead.
+fn expect_everywhere(number: Str, unit: Unit, value: Fraction, doubt: Str?) {
+  var amounts: List<Text> = ["{number} {unit.name}", "{number}\u{a0}{unit.long_name}S."]
+  if not unit.is_cup_or_spoon { amounts.push("{number}{unit.name}") }
+  for place in Place.all {
+    pattern = place.text
+      .replace("U", unit.name)
+      .replace("O", if unit.kind is :weight { "cup" } else { "oz" })
+    total = unit.amount(value.plus(Fraction(place.added)))
+    for amount in amounts {
+      expect_line(
+        "{pattern.replace("N", amount)} stock",
+        "{unit.kind}|{numerals.mixed(total)}",
+        doubt,
+      )
+    }
+  }
+}
+
+fn expect_line(line: Str, quantity: Str, doubt: Str?) {
+  answer = fields(line) catch e { e.message() }
+  if doubt is some(word) {
+    expect answer.starts_with("line 2: ") and answer.contains(word)
+  } else {
+    expect answer.contains("|{quantity}|")
+  }
+}
+
+test "a fraction is read exactly, unless it's above 1 with several digits before its slash" {
+  top = each(1, 3, 9, 10, 11, 16, 17, 111)
+  bottom = each(1, 2, 16, 128)
+  zeros = each("", "0")
+  number = "{zeros}{top}/{bottom}"
+  value = Fraction(u64(top), u64(bottom))
+  doubt: Str? = if top > bottom and (top >= 10 or zeros != "") { "space" } else { none }
+  for unit in Unit.all { expect_everywhere(number, unit, value, doubt) }
+  expect_line("{number} whole eggs", "whole|{numerals.mixed(value)}", doubt)
+
+  // With its space, a mixed number is never in doubt, however long its parts are.
+  if top < bottom {
+    expect_everywhere("12 {number}", :cup, value.plus(Fraction(12)), none)
+  }
+}
+
+test "a decimal is read exactly, unless it's of grams or millilitres and may be thousands" {
+  whole = each("", "0", "1", "01", "10", "012", "999", "1000")
+  places = each("5", "05", "001", "500", "0005")
+  number = "{whole}.{places}"
+  digits = "{whole}{places}".to_u64() else panic("they're all digits")
+  value = Fraction(digits, u64(10).pow(places.size))
+  may_be_thousands = whole is "1" | "10" | "999" and places is "001" | "500"
+  for unit in Unit.all {
+    doubt: Str? = if may_be_thousands and unit is :g | :ml { "thousands" } else { none }
+    expect_everywhere(number, unit, value, doubt)
+  }
+
+  expect_line("{number} whole eggs", "whole|{numerals.mixed(value)}", none)
+}
