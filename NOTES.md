@@ -18,6 +18,7 @@
 12. I'm only told to weigh if I own a scale, and only an amount that it can show exactly.
 13. A weight becomes a volume, or a volume a weight, only by the two amounts on that ingredient's own line.
 14. With `--at-least`, I'm never given a batch that makes fewer servings than I asked for: not on its "Makes" line, and not because every ingredient is short.
+15. A line is never scaled if one of its amounts may have lost a space, as in `11/2 cups`, or may have a thousands point, as in `1.500 g`.
 
 ## Other rules
 - An amount or a yield at the very edge of its range is allowed.
@@ -31,6 +32,8 @@
 - With `--at-least`, if the handiest amounts for a size would all be short of the servings wanted, one ingredient takes its handiest amount that isn't. It's the one that adds the least effort to the batch, counting half a scoop for a compromise, or the first in the recipe if that's a tie.
 - With `--at-least`, a request can be refused though every ingredient can be measured, because each only comes out short. The refusal says that, and names none (rule 9).
 - A line with an unknown unit, or with none, is refused, so that `2 sticks butter` isn't taken for 2 whole things.
+- A doubtful number is only asked about where it would have been scaled. In `1 cup flour (1.500 g)` it's refused as part of the name, and in `11/2-inch cubes` it's a size.
+- A leading 0 counts as a digit before a slash, so `03/2 cups` is refused. `16/16 cup` isn't above 1, and is read.
 - A weight, `ml` or `l` may touch its number, in a recipe or an option. A cup or a spoon may not, so `2tbsp` is refused.
 - A second amount may be a sum, and needs no space around its parentheses. It follows the whole of the first, so `1 cup (120 g) + 2 tbsp flour` is refused.
 - A second amount of the same kind may differ from the first by exactly 15%.

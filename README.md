@@ -83,6 +83,14 @@ An amount is one of these:
 
 Long names such as `grams` or `litres` work too. A weight, `ml` or `l` may touch its number, as in `225g`. Weights can be added, as in `1 lb + 4 oz`, and so can volumes, but not one to the other. Numbers are exact, so a third is 1/3 and not 0.33.
 
+Pasting can change a number, so two forms are refused in any amount of an ingredient, even in a sum or a second amount:
+- A fraction above 1 with two or more digits before its slash, as in `11/2 cups`, may have lost a space. Write `1 1/2` or `5 1/2`. `3/2` and `11/16` are fine.
+- In grams or millilitres, one to three digits that don't begin with 0, then a point and exactly three digits, as in `1.500 g`, may be thousands. Write `1500` or `1.5`. `0.625 ml` and `1.500 kg` are fine.
+
+Both are read as written in an option, a tolerance or the `serves` line.
+
+`L` after a number always means litres, so `2 L eggs` is 2 litres of egg. For two large ones, write `2 whole L eggs`.
+
 Directly after a weight or a volume, a line may give the same quantity again in parentheses, which isn't printed.
 - With one of each kind, as in `1 cup (120 g) flour`, the ingredient may be weighed or scooped. Its range, its note and its own yield come from the amount of the kind that's used. Nothing else turns a weight into a volume, or a volume into a weight.
 - With two of a kind, as in `1 cup (250 ml) milk`, only the first counts. The line is refused if the second differs from it by more than 15% of the first.
@@ -139,7 +147,7 @@ A refusal is checked on every run too, but only at the servings wanted. That no 
 - None is blamed that could be counted, weighed on your scale, or scooped with just one of your measures. That no mix of measures would do is only tested.
 
 ## What's only tested
-- Reading the recipe and the options, which includes the sizes of `kg` and `lb`.
+- Reading the recipe and the options, which includes the sizes of `kg` and `lb`, and refusing amounts such as `11/2 cups` and `1.500 g`.
 - Lining up the cells, that each listed compromise and blamed ingredient gets its line, the words and numbers in the other notes and in a refusal, the choice of "serving" or "servings", when an amount is printed in ml, that fractions are in their lowest terms, and that decimals have no trailing zeros. A script reads the rules back from the printed batches and refusals of random recipes.
 - That no printed name holds a number, except in the three forms above. Every name is checked on every run, but the check itself is only tested.
 - That a request is only refused if no nearby batch works (or, with `--at-least`, is enough), that a refusal names just the ingredients that can't be measured, and that each amount takes the least effort, whether weighed or scooped. All three are compared with brute force on small cases, which also shows that good answers pass the checks.

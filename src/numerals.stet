@@ -34,6 +34,22 @@ pub fn parse(text: Str) -> Fraction? {
 
 pub fn parse_positive(text: Str) -> Positive? { Positive.of(try parse(text)) }
 
+// Says whether the text is a fraction such as 11/2, which may be 1 1/2 without its space.
+pub fn may_lack_space(text: Str) -> Bool {
+  word = text.trim()
+  parse_slashed(word) is some(number) and Fraction(1).is_below(number) and word.cut('/').0.size >= 2
+}
+
+// Says whether the text is a decimal such as 1.500, which may be 1500 with a thousands point.
+pub fn may_be_thousands(text: Str) -> Bool {
+  word = text.trim()
+  (whole, some(places)) = word.cut('.') else return false
+  parse_decimal(word) is not none
+    and 1 <= whole.size <= 3
+    and not whole.starts_with("0")
+    and places.size == 3
+}
+
 // A number whose decimal places come to an end, since its denominator is a power of ten.
 pub type Terminating = Fraction where "{it.denominator}".trim_chars("0") == "1"
 

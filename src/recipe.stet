@@ -30,6 +30,8 @@ pub table Mistake  | message: Str {
   repeated         | "an earlier line already gives this"
   no_unit          | "expected {unit_names}, as in \"1 cup milk\" or \"2 whole eggs\""
   bad_amount       | "expected an amount above 0, such as 2, 0.5 or 1 1/2"
+  maybe_mixed      | "is a space missing? For a fraction such as 11/2, write 1 1/2 or 5 1/2"
+  maybe_thousands  | "does the point mark thousands? For a number such as 1.500, write 1500 or 1.5"
   mixed_sum        | "a weight and a volume can't be added together"
   amounts_disagree | "the amount in parentheses is more than 15% away from the first"
   no_name          | "the ingredient has no name"
@@ -64,7 +66,7 @@ pub fn parse(text: Str, default_stray: Tolerance) -> Recipe {
         }
         "serves" => {
           if serves is not none { fail Mistake.repeated }
-          serves = parse_positive(words[1..]) else fail Mistake.bad_serves
+          serves = numerals.parse_positive(words[1..].join(" ")) else fail Mistake.bad_serves
         }
         else => ingredients.push(parse_ingredient(line, default_stray))
       }
@@ -89,8 +91,6 @@ fn split_lines(text: Str) -> List<Text> {
 
 // Recipes that are pasted from the web often have no-break or thin spaces.
 fn split_words(text: Str) -> List<Text> { unicode.words(text).map(word => copy word) }
-
-fn parse_positive(words: [Text]) -> Positive? { numerals.parse_positive(words.join(" ")) }
 
 fn parse_ingredient(line: Str, default_stray: Tolerance) -> Ingredient {
   marked = line.replace("+/-", "±").replace("+-", "±")
@@ -159,7 +159,9 @@ fn parse_amount(words: [Text]) -> (Quantity, Unit?, Size) {
   unit_at = words.find_where(word => ends_term(word) or word.lower_ascii() == "whole")
     else fail Mistake.no_unit
   if not ends_term(words[unit_at]) {
-    count = parse_positive(words[..unit_at]) else fail Mistake.bad_amount
+    number = words[..unit_at].join(" ")
+    count = numerals.parse_positive(number) else fail Mistake.bad_amount
+    if doubt_about(number, none) is some(doubt) { fail doubt }
     return (Quantity { kind: :whole, amount: count }, none, unit_at + 1)
   }
 
@@ -168,9 +170,13 @@ fn parse_amount(words: [Text]) -> (Quantity, Unit?, Size) {
 }
 
 // One term, such as "1 1/2 cups", or several that are added up. `unit` is that of the first.
-type Sum { amount: Positive, unit: Unit, word_count: Size }
+// A doubt about any term waits for `quantity`, since the words may yet turn out to be in the name.
+type Sum { amount: Positive, unit: Unit, word_count: Size, doubt: Mistake? }
 
-fn Sum.quantity(self) -> Quantity { Quantity { kind: @unit.kind, amount: @amount } }
+fn Sum.quantity(self) -> Quantity {
+  if @doubt is some(doubt) { fail doubt }
+  Quantity { kind: @unit.kind, amount: @amount }
+}
 
 fn parse_sum(words: [Text]) -> Sum? {
   var sum = try parse_term(words)
@@ -179,6 +185,7 @@ fn parse_sum(words: [Text]) -> Sum? {
     if added.unit.kind != sum.unit.kind { fail Mistake.mixed_sum }
     sum.amount = sum.amount.plus(added.amount)
     sum.word_count += 1 + added.word_count
+    sum.doubt = sum.doubt else added.doubt
   }
 
   sum
@@ -188,7 +195,15 @@ fn parse_term(words: [Text]) -> Sum? {
   word_count = (try words.find_where(word => ends_term(word))) + 1
   text = words[..word_count].join(" ")
   (number, unit) = try units.split_unit(text)
-  Sum { amount: unit.amount(try numerals.parse_positive(number)), unit, word_count }
+  amount = unit.amount(try numerals.parse_positive(number))
+  Sum { amount, unit, word_count, doubt: doubt_about(number, unit) }
+}
+
+// Says why a pasted number of this unit, or of whole things, may not mean what it says.
+fn doubt_about(number: Str, unit: Unit?) -> Mistake? {
+  if numerals.may_lack_space(number) { return :maybe_mixed }
+  if unit is some(:g | :ml) and numerals.may_be_thousands(number) { return :maybe_thousands }
+  none
 }
 
 // Says whether the word is a unit, either alone or with a number that touches it.

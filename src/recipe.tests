@@ -86,6 +86,7 @@ test "any other amount in parentheses is refused" {
     "1 cup flour (120 g)",
     "1 cup (about 120 g) flour",
     "1 cup (120 g sifted) flour",
+    "1 cup (1.500 g sifted) flour",
     "1 cup (0 g) flour",
     "1 cup (120 g flour",
     "1 cup (120 g) (4 oz) flour",
@@ -106,6 +107,7 @@ test "only a cup or a spoon is out of place in a name" {
   expect fields("1 whole pound cake") == "pound cake|whole|1|5%"
   expect fields("1 lb pound cake") == "pound cake|weight|453600|5%"
   expect fields("2 whole L eggs") == "L eggs|whole|2|5%"
+  expect fields("2 L eggs") == "eggs|volume|2000|5%"
   expect fields("1 l cups oil") fails :bad_line(2, :amount_in_name)
 }
 

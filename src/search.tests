@@ -298,7 +298,7 @@ type Step = Int where 1 <= it <= 5
 type Parts = Int where 1 <= it <= 6
 
 fn Written.line(self, at: Int, parts: Parts = 1) -> Text {
-  volume = "{@amount}/{parts} tsp"
+  volume = "{numerals.mixed(Fraction(u64(@amount), u64(parts)))} tsp"
   amounts = match @form {
     :whole => "{@amount} whole"
     :volume => volume
