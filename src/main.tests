@@ -717,3 +717,26 @@ test "no number is doubtful in an option, a tolerance, a size or the serves line
 
     """
 }
+
+test "a tolerance with a typeset minus counts" {
+  text = "serves 4\n1 cup flour +/−1%\n1 whole egg\n"
+  expect scale(text, ["--serves", "4", "--measures", "250 ml"]) == 0
+  expect Stdout.out == """
+    Makes 4 38/303 servings (1 19/606 × the recipe)
+
+    flour  250 ml  = 1 × 250 ml
+    egg    1
+
+    Compromises:
+    - The yield is about 3.1% more than the 4 servings wanted.
+    - flour: 1% more than this batch calls for (1% allowed).
+    - egg: about 3% less than this batch calls for (5% allowed).
+
+    """
+}
+
+test "a tolerance in parentheses is refused, whichever its minus" {
+  text = "serves 4\n1 cup flour (+/{each("-", "−")}1%)\n1 whole egg\n"
+  expect scale(text, ["--serves", "4", "--measures", "250 ml"]) == 2
+  expect complained("line 2: expected a percentage below 100%")
+}
