@@ -7,6 +7,11 @@ fn fields(line: Str) -> Text {
   "{ingredient.name}|{amounts.join("|")}|{tolerance.percent(ingredient.stray)}"
 }
 
+// Returns a line's fields, or else why it's refused.
+fn answer_to(line: Str) -> Text {
+  fields(line) catch e { e.message() }
+}
+
 test "a whole recipe is read" {
   recipe =
     read("\u{feff}Title: Egg  drops\r\n\r\n# Mum's\r\nserves 2 1/2\r\n1 whole egg\r\n1 tsp salt")
@@ -276,7 +281,7 @@ fn expect_everywhere(number: Str, unit: Unit, value: Fraction, doubt: Str?) {
 }
 
 fn expect_line(line: Str, quantity: Str, doubt: Str?) {
-  answer = fields(line) catch e { e.message() }
+  answer = answer_to(line)
   if doubt is some(word) {
     expect answer.starts_with("line 2: ") and answer.contains(word)
   } else {
@@ -313,4 +318,27 @@ test "a decimal is read exactly, unless it's of grams or millilitres and may be 
   }
 
   expect_line("{number} whole eggs", "whole|{numerals.mixed(value)}", none)
+}
+
+// The keyboard's hyphen, the typeset minus, and each hyphen or dash from U+2010 to U+2015.
+const dashes = "-\u{2212}\u{2010}\u{2011}\u{2012}\u{2013}\u{2014}\u{2015}"
+
+test "a plus and any dash are read just as ± is, wherever they stand" (
+  before: List<Word>,
+  after: List<Word>,
+) {
+  start = "1 cup flour {before.map(word => word.text).join(" ")}"
+  end = after.map(word => word.text).join(" ")
+  for dash in dashes.chars {
+    for sign in ["+{dash}", "+/{dash}"] {
+      expect answer_to("{start}{sign}{end}") == answer_to("{start}±{end}")
+    }
+  }
+}
+
+test "a tolerance counts whichever its dash, and the name's own dashes stay as written" {
+  dash = each(dashes.char_list())
+  name = "self{dash}raising flour {dash} sifted + {dash} cold/{dash}"
+  expect fields("1 cup {name} {each("+", "+/")}{dash}{each("", " ")}1%") == "{name}|volume|240|1%"
+  expect fields("1 cup {name}") == "{name}|volume|240|5%"
 }
