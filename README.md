@@ -95,6 +95,8 @@ Directly after a weight or a volume, a line may give the same quantity again in 
 - With one of each kind, as in `1 cup (120 g) flour`, the ingredient may be weighed or scooped. Its range, its note and its own yield come from the amount of the kind that's used. Nothing else turns a weight into a volume, or a volume into a weight.
 - With two of a kind, as in `1 cup (250 ml) milk`, only the first counts. The line is refused if the second differs from it by more than 15% of the first.
 
+A line may end with how far its ingredient may stray, as in `+-10%`, `+/-10%` or `±10%`, with no parentheses around it. In `+-` and `+/-`, a typeset minus (U+2212), hyphen or dash (U+2010 to U+2015) counts as `-`. Other dashes in a name stay as written.
+
 The first `whole` after a count is the unit, and not part of the name, so `2 whole wheat tortillas` is printed as "wheat tortillas". To keep the word, write `2 whole whole-wheat tortillas`.
 
 An ingredient's name isn't scaled, so a line such as `1 cup (2 sticks) butter` or `2 whole (100 g) eggs` is refused. A name may only hold a number, in digits or as a fraction such as ½, if that number is:

@@ -92,8 +92,18 @@ fn split_lines(text: Str) -> List<Text> {
 // Recipes that are pasted from the web often have no-break or thin spaces.
 fn split_words(text: Str) -> List<Text> { unicode.words(text).map(word => copy word) }
 
+// Writes each +- and +/- as ±. In a pasted one, the - may be a typeset minus, hyphen or dash.
+fn mark_tolerance(line: Str) -> Text {
+  var marked = copy line
+  for minus in "-\u{2212}\u{2010}\u{2011}\u{2012}\u{2013}\u{2014}\u{2015}".chars {
+    marked = marked.replace("+/{minus}", "±").replace("+{minus}", "±")
+  }
+
+  marked
+}
+
 fn parse_ingredient(line: Str, default_stray: Tolerance) -> Ingredient {
-  marked = line.replace("+/-", "±").replace("+-", "±")
+  marked = mark_tolerance(line)
   (description, percent) = marked.cut_text("±")
   (quantities, unit, name) = parse_description(description)
 
