@@ -740,3 +740,33 @@ test "a tolerance in parentheses is refused, whichever its minus" {
   expect scale(text, ["--serves", "4", "--measures", "250 ml"]) == 2
   expect complained("line 2: expected a percentage below 100%")
 }
+
+test "a second --measures adds to the first" {
+  text = "serves 4\n2 cups milk\n1 tsp salt\n"
+  expect scale(text, ["--serves", "4", "-m", "1 cup", "--measures", "1 tsp"]) == 0
+  expect Stdout.out == """
+    Makes 4 servings (1 × the recipe)
+
+    milk  2 cups  = 2 × 1 cup
+    salt  1 tsp   = 1 × 1 tsp
+
+    No compromises.
+
+    """
+}
+
+test "any other option that's given twice keeps its last value" {
+  first: List<Str> = ["-s", "2", "--scale", "1 oz", "--stray", "0%", "--nearby", "35%"]
+  last: List<Str> = ["-s", "9", "--scale", "100 g", "--stray", "15%", "--nearby", "0%"]
+  expect scale("serves 4\n100 g rice\n", first + last) == 0
+  expect Stdout.out == """
+    Makes 9 servings (2 1/4 × the recipe)
+
+    rice  200 g  = on the scale
+
+    Compromises:
+    - rice: about 11.1% less than this batch calls for (15% allowed).
+    - Every ingredient is short, so this really makes at most 8 servings.
+
+    """
+}
