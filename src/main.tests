@@ -770,3 +770,31 @@ test "any other option that's given twice keeps its last value" {
 
     """
 }
+
+table Owned | label: Str {
+  cup       | "1 cup"
+  third     | "1/3 cup"
+  spoon     | "1 tsp"
+  jug       | "250 ml"
+}
+
+test "every measure counts, in its order, however they're split among options" (
+  lists: List<(Bool, List<Owned>)>,
+) {
+  Env.arguments = ["custard", "--serves=7", "--scale=1 g"]
+  var expected = List<Str>()
+  for (is_short, owned) in lists {
+    labels = owned.map(measure => measure.label)
+    Env.arguments.append([if is_short { "-m" } else { "--measures" }, labels.join(", ")])
+    expected.extend(labels)
+  }
+
+  request = read_request(cli.read<Options>("spoon"))
+  expect request.measures.map(measure => measure.label()).join(", ") == expected.join(", ")
+}
+
+test "a bad measure is refused, whichever --measures has it" {
+  (first, last) = each(("5 g", "1 cup"), ("1 cup", "5 g"))
+  expect scale("serves 4\n1 cup milk\n", ["-s", "4", "-m", first, "-m", last]) == 2
+  expect complained("--measures: \"5 g\" isn't a measure")
+}
