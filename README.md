@@ -50,6 +50,8 @@ An ingredient may still stray either way, as far as you allow. But a batch in wh
 ## Your kitchen
 `--measures` lists what you scoop with, in `cups`, `tbsp`, `tsp`, `ml` or `l`. Any volume can be scooped with any measure. An amount is printed in ml if all its scoops are of measures in `ml` or `l`, and otherwise in cups and spoons.
 
+Every `--measures` counts, as if they were one list in that order, so `-m "1 cup" -m "1 tsp"` gives you both. Any other option that's given twice keeps its last value.
+
 `--scale "5 g"` says that you own a scale that reads in steps of 5 g. The step is a whole number or a decimal above 0, in `g` or `oz`. With a scale, you may leave out `--measures`. A weighed amount is one or more whole steps, and is printed in the scale's unit.
 
     $ tmp/main recipes/shortbread.txt --serves 12 --measures "1 cup, 1/4 tsp, 7.5 ml" --scale "5 g"

@@ -1,4 +1,4 @@
-// spoon [RECIPE] --serves N [--at-least] [--measures LIST] [--scale STEP] [--stray PERCENT]
+// spoon [RECIPE] --serves N [--at-least] [--measures LIST]... [--scale STEP] [--stray PERCENT]
 //   [--nearby PERCENT]
 import cli
 import glue
@@ -18,7 +18,7 @@ data Options {
   recipe: cli.File?,     // the recipe, or else standard input
   serves: Text,          // the servings wanted
   at_least: Bool,        // never make fewer servings than --serves
-  measures: Text?,       // what you own, as in "1 cup, 1/3 cup, 1 tsp, 100 ml"
+  measures: List<Text>,  // what you own, as in "1 cup, 1/3 cup, 1 tsp, 100 ml"
   scale: Text?,          // the step that your scale reads in, as in "5 g" or "0.1 oz"
   stray: Text = "5%",    // how far an ingredient may stray, unless its line says
   nearby: Text = "35%",  // how far the yield may be from the servings wanted
@@ -58,13 +58,13 @@ fn parse_scale(text: Str) -> kitchen.Scale {
 fn read_request(options: Options) -> Request {
   claim if succeeds { result.at_least == options.at_least }
 
-  if options.measures is none and options.scale is none {
+  if options.measures.is_empty() and options.scale is none {
     fail bad_input("--measures is needed, unless you give --scale (see --help)")
   }
 
   wanted = numerals.parse_positive(options.serves)
     else fail bad_input("--serves needs a number above 0, such as 6 or 2.5")
-  measures = kitchen.parse_measures(options.measures else "") catch e {
+  measures = kitchen.parse_measures(options.measures.join(",")) catch e {
     shown = printf.replace_control_chars(e.text)
     fail bad_input(
       "--measures: \"{shown}\" isn't a measure, such as 1/2 cup, 1 tbsp, 1/4 tsp, 5 ml or 1 l"
