@@ -186,7 +186,7 @@ test "a recipe for 24 that's printed as written is said to feed 24" {
   Env.arguments = ["recipe", "--serves", "17", "--measures", measures]
   expect main() == 0
   expect Stdout.out == """
-    Makes 22 19/20 servings (153/160 × the recipe)
+    Makes about 23 servings (exactly 22 19/20, or 153/160 × the recipe)
 
     egg    1
     flour  2 cups   = 2 × 1 cup
@@ -207,7 +207,7 @@ test "a recipe for 24 that's printed as written is said to feed 24" {
 test "a whole ingredient counts toward the real yield like any other" {
   expect by_the_cup("serves 4\n1 cup rice\n1 whole egg\n", "9", nearby: "5%", stray: "15%") == 0
   expect Stdout.out == """
-    Makes 8 11/20 servings (2 11/80 × the recipe)
+    Makes about 8.6 servings (exactly 8 11/20, or 2 11/80 × the recipe)
 
     rice  2 cups  = 2 × 1 cup
     egg   2
@@ -722,7 +722,7 @@ test "a tolerance with a typeset minus counts" {
   text = "serves 4\n1 cup flour +/−1%\n1 whole egg\n"
   expect scale(text, ["--serves", "4", "--measures", "250 ml"]) == 0
   expect Stdout.out == """
-    Makes 4 38/303 servings (1 19/606 × the recipe)
+    Makes about 4.1 servings (exactly 4 38/303, or 1 19/606 × the recipe)
 
     flour  250 ml  = 1 × 250 ml
     egg    1
@@ -797,4 +797,31 @@ test "a bad measure is refused, whichever --measures has it" {
   (first, last) = each(("5 g", "1 cup"), ("1 cup", "5 g"))
   expect scale("serves 4\n1 cup milk\n", ["-s", "4", "-m", first, "-m", last]) == 2
   expect complained("--measures: \"5 g\" isn't a measure")
+}
+
+test "a yield that's hard to read is led by a rounded figure" {
+  expect scale("serves 4\n4 lb chicken\n", ["--serves", "8", "--scale", "1 g"]) == 0
+  expect Stdout.out == """
+    Makes about 8 servings (exactly 8 1/2268, or 2 1/9072 × the recipe)
+
+    chicken  3629 g  = on the scale
+
+    Compromises:
+    - The yield is under 0.1% more than the 8 servings wanted.
+
+    """
+}
+
+test "a rounded yield has one place, and the word after it goes by that figure" {
+  (wanted, made) = each(
+    ("8.10", "8 1/10 servings (8 1/10"),
+    ("8 1/11", "about 8.1 servings (exactly 8 1/11, or 8 1/11"),
+    ("9.95", "about 10 servings (exactly 9 19/20, or 9 19/20"),
+    ("1.05", "about 1.1 servings (exactly 1 1/20, or 1 1/20"),
+    ("1.04", "about 1 serving (exactly 1 1/25, or 1 1/25"),
+    ("0.05", "about 0.1 serving (exactly 1/20, or 1/20"),
+    ("1/21", "under 0.1 serving (exactly 1/21, or 1/21"),
+  )
+  expect scale("serves 1\n23100 g rice\n", ["--serves", wanted, "--scale", "1 g"]) == 0
+  expect Stdout.out.starts_with("Makes {made} × the recipe)\n")
 }
