@@ -2,6 +2,7 @@
 // that writes the text, so that one slip can't change both.
 part reading_lemmas
 
+import big { Nat }
 import ./fraction { Fraction }
 import ./kitchen { Scale, Scoop }
 
@@ -53,9 +54,34 @@ pub spec fn says_decimal(text: [u8], number: Fraction) -> Bool {
   decimal_in(text) is some(read) and read.is_exactly(number)
 }
 
+// Says that no number of tenths is nearer to the number, and that a tie went to the larger.
+pub spec fn is_nearest(tenths: Int, number: Fraction) -> Bool {
+  (2 * tenths - 1) * number.bottom() <= 20 * number.top() < (2 * tenths + 1) * number.bottom()
+}
+
+// Says that a text such as "about 3.3" or "under 0.1" is the number, rounded to one place. With
+// neither word, it has to be exact.
+pub spec fn says_rounded(text: [u8], number: Fraction) -> Bool {
+  if text == "under 0.1" { return is_nearest(0, number) }
+  digits = text.strip_prefix("about ") else return says_decimal(text, number)
+  decimal_in(digits) is some(read) and read.bottom > 0 and any tenths: Nat {
+    tenths.value() > 0
+      and read.top * 10 == tenths.value() * read.bottom
+      and is_nearest(tenths.value(), number)
+  }
+}
+
+// Reads "8 servings", as the text of its figure.
+pub spec fn figure_in(text: [u8]) -> [u8]? {
+  text.strip_suffix(" servings") else text.strip_suffix(" serving")
+}
+
 pub spec fn says_servings(text: [u8], servings: Fraction) -> Bool {
-  number = text.strip_suffix(" servings") else text.strip_suffix(" serving")
-  number is some(digits) and says_number(digits, servings)
+  figure_in(text) is some(figure) and says_number(figure, servings)
+}
+
+pub spec fn says_rounded_servings(text: [u8], servings: Fraction) -> Bool {
+  figure_in(text) is some(figure) and says_rounded(figure, servings)
 }
 
 pub spec fn millilitres_in(unit: [u8]) -> Int? {

@@ -7,8 +7,8 @@ import ./kitchen { Measure, Scale, Scoop, add_up_to }
 import ./numerals
 import ./plan { Line, Plan, is_measurable }
 import ./reading {
-  ends_with_note, says_number, says_scoop, says_scoops, says_servings, says_steps, says_volume,
-  says_weight, whole_in,
+  ends_with_note, says_number, says_rounded_servings, says_scoop, says_scoops, says_servings,
+  says_steps, says_volume, says_weight, whole_in,
 }
 import ./recipe { Ingredient }
 import ./refusal { Refusal }
@@ -38,14 +38,26 @@ pub fn describe_plan(plan: Plan) -> Text {
 
 fn describe_yield(plan: Plan) -> Text {
   // It gives the servings that the amounts were worked out for, and their ratio to the recipe's.
+  // Unless they're easy to read, it leads with them rounded.
   claim any made: Text, scale: Text {
-    result == "Makes " + made + " (" + scale + " × the recipe)"
-      and says_servings(made, plan.servings)
-      and says_number(scale, plan.servings.over(plan.request.recipe.serves))
+    says_number(scale, plan.servings.over(plan.request.recipe.serves))
+      and ((result == "Makes " + made + " (" + scale + " × the recipe)"
+          and says_servings(made, plan.servings)
+          and is_easy_to_read(plan.servings))
+        or any exact: Text {
+          result == "Makes " + made + " (exactly " + exact + ", or " + scale + " × the recipe)"
+            and says_rounded_servings(made, plan.servings)
+            and says_number(exact, plan.servings)
+        })
   }
 
   scale = numerals.mixed(plan.servings.over(plan.request.recipe.serves))
   "Makes {describe_servings(plan.servings)} ({scale} × the recipe)"
+}
+
+// Says that the number can be written with a denominator of 10 or less.
+spec fn is_easy_to_read(number: Fraction) -> Bool {
+  any same: Fraction { same.bottom() <= 10 and not differ(same, number) }
 }
 
 fn rows(plan: Plan) -> List<List<Text>> {

@@ -66,12 +66,25 @@ def check_real_yield(ending, made, own_yields):
         assert "Every ingredient" not in ending
 
 
+def read_yield(heading):
+    """Returns the exact yield and its ratio to the recipe's, and checks the figure that leads."""
+    line = r"Makes (.+) (servings?) \((?:exactly (.+), or )?(.+) × the recipe\)"
+    figure, noun, exact, scale = re.fullmatch(line, heading).groups()
+    made = shown = number(exact or figure)
+    assert (exact is not None) == (made.denominator > 10)
+    if exact:
+        shown = Fraction(math.floor(10 * made + Fraction(1, 2)), 10)
+        assert figure == (f"about {float(shown):g}" if shown else "under 0.1")
+    assert noun == ("servings" if shown > 1 else "serving")
+    return made, number(scale)
+
+
 def check_output(output, ingredients, serves, wanted, owned, step, nearby, at_least):
     heading, table, ending = output.split("\n\n")
     notes = {re.match(r"- (The yield|\w+)", line)[1]: line for line in ending.splitlines()[1:]}
     assert ending.startswith("Compromises:" if notes else "No compromises.")
 
-    made, scale = map(number, re.fullmatch(r"Makes (.+) servings? \((.+) × .*", heading).groups())
+    made, scale = read_yield(heading)
     assert scale == made / serves and abs(made - wanted) <= wanted * Fraction(nearby, 100)
     check_note(notes.get("The yield"), made, wanted)
     assert made == wanted or f"than the {wanted} serving" in notes["The yield"]
@@ -216,7 +229,7 @@ for words in ["at most", "at least"]:
 
 batches = try_recipes(range(500, 700), [0, DEFAULT_NEARBY], has_all_units=True)
 assert batches.count("") >= 20, "too few recipes with weights were refused to show much"
-for words in ["g  ", "oz  ", "ml  ", "really makes"]:
+for words in ["g  ", "oz  ", "ml  ", "really makes", "Makes about"]:
     count = sum(words in batch for batch in batches)
     assert count >= 5, f"only {count} batches said {words}, which is too few to show much"
 
