@@ -19,12 +19,14 @@
 13. A weight becomes a volume, or a volume a weight, only by the two amounts on that ingredient's own line.
 14. With `--at-least`, I'm never given a batch that makes fewer servings than I asked for: not on its "Makes" line, and not because every ingredient is short.
 15. A line is never scaled if one of its amounts may have lost a space, as in `11/2 cups`, or may have a thousands point, as in `1.500 g`.
+16. The "Makes" line always gives the exact yield, and a rounded figure on it is that yield, rightly rounded.
 
 ## Other rules
 - An amount or a yield at the very edge of its range is allowed.
 - A tolerance has to be below 100%.
 - A whole ingredient may be a fraction in the recipe, as in `1/2 whole onion`, but never in the result. Each item counts as one scoop.
-- The yield may be a fraction of a serving. It's printed exactly, while a note's percentage is rounded to one place, and says so.
+- The yield may be a fraction of a serving. A note gives servings exactly, while its percentage is rounded to one place, and says so.
+- It's "serving" after a figure of 1 or less. On the "Makes" line that's the rounded figure, if there is one, so 1 1/25 is "about 1 serving".
 - Scoops are level, and are only added. Nothing is half filled or taken back out.
 - Of two equally convenient batches, the one nearer to the servings wanted wins, and then the smaller. Nearness is counted in servings, so 2 and 4 are equally near to 3.
 - Of two amounts of an ingredient that take equal effort, the one nearer by ratio wins, and then the smaller.

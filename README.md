@@ -21,6 +21,12 @@ Build it with `stet build`, which needs Python 3.11 or later and a C compiler. T
 
 With no file, it reads standard input. `--nearby 10%` sets how far the yield may be from the servings wanted (35% by default). `--stray 2%` sets how far an ingredient may stray if its line doesn't say (5% by default).
 
+If the yield's denominator, in lowest terms, is above 10, the "Makes" line leads with a rounded figure:
+
+    Makes about 8 servings (exactly 8 1/2268, or 2 1/9072 × the recipe)
+
+That's rounded to one place, with a half going up, and is "under 0.1" if it would be 0. Every rule about the yield goes by the exact figure.
+
 The "Makes" line stays within `--nearby`, even if the scoops really make a batch that's beyond it. So if every ingredient is short, or every one is over, the compromises end with a line such as one of these:
 
     - Every ingredient is short, so this really makes at most 8 servings.
@@ -138,6 +144,7 @@ These are proved of a batch's text, as a cook would read it (src/reading.stet):
 - The scoops in a row name your measures, and add up to exactly the amount in that row.
 - A row only says "on the scale" if you own one. Its amount is then in that scale's unit, and is exactly one or more whole steps.
 - The "Makes" line gives the very yield that the amounts were worked out for.
+- If that yield needs a denominator above 10, the line leads with a rounded figure. Any such figure is that yield to the nearest tenth, with a half going up.
 - It says "No compromises" if everything is exact, and never otherwise.
 - You're told of every compromise. It's proved that the program finds each yield or amount that isn't exact, and no other. Printing a note for each is only tested.
 - The compromises end with what the batch really makes if every ingredient is short, or every one is over, and never otherwise.
@@ -152,7 +159,7 @@ A refusal is checked on every run too, but only at the servings wanted. That no 
 
 ## What's only tested
 - Reading the recipe and the options, which includes the sizes of `kg` and `lb`, and refusing amounts such as `11/2 cups` and `1.500 g`.
-- Lining up the cells, that each listed compromise and blamed ingredient gets its line, the words and numbers in the other notes and in a refusal, the choice of "serving" or "servings", when an amount is printed in ml, that fractions are in their lowest terms, and that decimals have no trailing zeros. A script reads the rules back from the printed batches and refusals of random recipes.
+- Lining up the cells, that each listed compromise and blamed ingredient gets its line, the words and numbers in the other notes and in a refusal, the choice of "serving" or "servings", that a simpler yield has no rounded figure, when an amount is printed in ml, that fractions are in their lowest terms, and that decimals have no trailing zeros. A script reads the rules back from the printed batches and refusals of random recipes.
 - That no printed name holds a number, except in the three forms above. Every name is checked on every run, but the check itself is only tested.
 - That a request is only refused if no nearby batch works (or, with `--at-least`, is enough), that a refusal names just the ingredients that can't be measured, and that each amount takes the least effort, whether weighed or scooped. All three are compared with brute force on small cases, which also shows that good answers pass the checks.
 - Which of the workable batches is chosen. That's compared with a plain model on small cases, and each way to break a tie has an example.

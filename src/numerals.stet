@@ -2,7 +2,7 @@
 import big { Nat }
 import system
 import ./fraction { Fraction, Positive }
-import ./reading { says_decimal, says_number, whole_in }
+import ./reading { says_decimal, says_number, says_rounded, whole_in }
 
 const glyphs: List<(Text, Text)> = [
   ("½", "1/2"),
@@ -113,13 +113,19 @@ pub fn exact_decimal(number: Terminating) -> Text {
   if places.is_empty() { "{whole}" } else { "{whole}.{places}" }
 }
 
+// Rounds to one decimal place, with a half going up.
+pub fn nearest_tenth(number: Fraction) -> Terminating {
+  claim result.bottom() == 10 and reading.is_nearest(result.top(), number)
+
+  (tenths, _) = number.times(Fraction(10)).plus(Fraction(1, 2)).split()
+  Fraction { numerator: tenths, denominator: Nat.from_u64(10) }
+}
+
 // Writes a number to one decimal place, and says so if that isn't exact, as in "about 3.3".
 pub fn rounded(number: Fraction) -> Text {
-  exact_tenths = number.times(Fraction(10))
-  (tenths, _) = exact_tenths.plus(Fraction(1, 2)).split()
-  if tenths.is_zero() and not number.is_zero() { return "under 0.1" }
+  claim says_rounded(result, number)
 
-  (whole, part) = Fraction.whole(tenths).times(Fraction(1, 10)).split()
-  digits = if part.is_zero() { "{whole}" } else { "{whole}.{part.numerator}" }
-  if exact_tenths.equals(Fraction.whole(tenths)) { digits } else { "about {digits}" }
+  nearest = nearest_tenth(number)
+  if nearest.equals(number) { return exact_decimal(nearest) }
+  if nearest.is_zero() { "under 0.1" } else { "about {exact_decimal(nearest)}" }
 }

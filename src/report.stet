@@ -52,7 +52,12 @@ fn describe_yield(plan: Plan) -> Text {
   }
 
   scale = numerals.mixed(plan.servings.over(plan.request.recipe.serves))
-  "Makes {describe_servings(plan.servings)} ({scale} × the recipe)"
+  if plan.servings.in_lowest_terms().denominator.compare(Nat.from_u64(10)) <= 0 {
+    return "Makes {describe_servings(plan.servings)} ({scale} × the recipe)"
+  }
+
+  exact = numerals.mixed(plan.servings)
+  "Makes {describe_rounded_servings(plan.servings)} (exactly {exact}, or {scale} × the recipe)"
 }
 
 // Says that the number can be written with a denominator of 10 or less.
@@ -163,7 +168,17 @@ fn describe_scoop(scoop: Scoop) -> Text {
 fn describe_servings(servings: Fraction) -> Text {
   claim says_servings(result, servings)
 
-  "{numerals.mixed(servings)} {if Fraction(1).is_below(servings) { "servings" } else { "serving" }}"
+  "{numerals.mixed(servings)} {servings_word(servings)}"
+}
+
+fn describe_rounded_servings(servings: Fraction) -> Text {
+  claim says_rounded_servings(result, servings)
+
+  "{numerals.rounded(servings)} {servings_word(numerals.nearest_tenth(servings))}"
+}
+
+fn servings_word(figure: Fraction) -> Str {
+  if Fraction(1).is_below(figure) { "servings" } else { "serving" }
 }
 
 fn describe_compromises(plan: Plan) -> Text {
