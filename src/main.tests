@@ -825,3 +825,15 @@ test "a rounded yield has one place, and the word after it goes by that figure" 
   expect scale("serves 1\n23100 g rice\n", ["--serves", wanted, "--scale", "1 g"]) == 0
   expect Stdout.out.starts_with("Makes {made} × the recipe)\n")
 }
+
+test "a refusal lists the units if a good number has none after it" {
+  line = each("8 fl oz milk", "2 heaped tbsp sugar")
+  expect scale("serves 4\n{line}\n", ["--serves", "8", spoons]) == 2
+  expect complained("line 2: expected cups, tbsp")
+}
+
+test "a refusal blames the number if that's what's wrong" {
+  amount = each("0 cups", "1-1/2 cups", "1 to 2 cups")
+  expect scale("serves 4\n{amount} milk\n", ["--serves", "8", spoons]) == 2
+  expect complained("line 2: expected an amount above 0")
+}
