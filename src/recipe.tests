@@ -342,3 +342,52 @@ test "a tolerance counts whichever its dash, and the name's own dashes stay as w
   expect fields("1 cup {name} {each("+", "+/")}{dash}{each("", " ")}1%") == "{name}|volume|240|1%"
   expect fields("1 cup {name}") == "{name}|volume|240|5%"
 }
+
+// The pieces of a line that has words between its number and its unit.
+table Start | text: Str | is_good: Bool {
+  digit     | "8 "      | true
+  touching  | "8"       | true
+  decimal   | "0.5 "    | true
+  mixed     | "1 1/2 "  | true
+  glyph     | "1 ½ "    | true
+  missing   | ""        | false
+  zero      | "0 "      | false
+  hyphened  | "1-1/2 "  | false
+  unended   | "1. "     | false
+  comma     | "1,5 "    | false
+}
+
+table Between | text: Str  | has_number: Bool {
+  fluid       | "fl"       | false
+  bracketed   | "(heaped)" | false
+  accented    | "légère"   | false
+  dash        | "-"        | false
+  digit       | "2"        | true
+  size        | "14-oz"    | true
+  brand       | "V8"       | true
+  rare_glyph  | "⅕"        | true
+  wide        | "２"       | true
+}
+
+test "words before a unit are blamed just when the only number before it is a good one" (
+  between: List<Between>,
+) {
+  words = ["big"] + between.map(word => word.text)
+  for start in Start.all {
+    is_unit_at_fault = start.is_good and not between.any(word => word.has_number)
+    mistake: Mistake = if is_unit_at_fault { :no_unit } else { :bad_amount }
+    before = "{start.text}{words.join(" ")}"
+    for unit in ["oz", "Tbsp.", "whole", "oz (240 ml)", "cup + 1 tsp"] {
+      expect answer_to("{before} {unit} milk") == "line 2: {mistake.message}"
+    }
+
+    // A number that touches the unit is between them too.
+    expect fields("{before} 400g can") fails :bad_line(2, :bad_amount)
+  }
+}
+
+test "a stray mark is blamed on the number if it touches it, and otherwise on the unit" {
+  mark = each("-", "/", ".", ",")
+  expect fields("2{mark} cups milk") fails :bad_line(2, :bad_amount)
+  expect fields("2 {mark} cups milk") fails :bad_line(2, :no_unit)
+}
