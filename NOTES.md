@@ -34,6 +34,7 @@
 - With `--at-least`, if the handiest amounts for a size would all be short of the servings wanted, one ingredient takes its handiest amount that isn't. It's the one that adds the least effort to the batch, counting half a scoop for a compromise, or the first in the recipe if that's a tie.
 - With `--at-least`, a request can be refused though every ingredient can be measured, because each only comes out short. The refusal says that, and names none (rule 9).
 - A line with an unknown unit, or with none, is refused, so that `2 sticks butter` isn't taken for 2 whole things.
+- The units are listed whenever a number above 0 has only words with no number in them before its unit, even in `2 large whole eggs`, `8fl oz milk` or `11/2 heaped cups flour`. Otherwise, as in `1 to 2 cups` or `1 large 400g can`, the number is blamed.
 - A doubtful number is only asked about where it would have been scaled. In `1 cup flour (1.500 g)` it's refused as part of the name, and in `11/2-inch cubes` it's a size.
 - A leading 0 counts as a digit before a slash, so `03/2 cups` is refused. `16/16 cup` isn't above 1, and is read.
 - A weight, `ml` or `l` may touch its number, in a recipe or an option. A cup or a spoon may not, so `2tbsp` is refused.

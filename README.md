@@ -89,6 +89,8 @@ An amount is one of these:
 - a weight, in `g`, `kg`, `oz` or `lb` (1 oz is 28.35 g, and 1 lb is 16 oz). An `oz` is never a fluid ounce; or
 - `whole`, if the ingredient won't divide.
 
+Nothing may stand between a number and its unit, so `8 fl oz milk` and `2 heaped tbsp sugar` are refused, with a list of the units.
+
 Long names such as `grams` or `litres` work too. A weight, `ml` or `l` may touch its number, as in `225g`. Weights can be added, as in `1 lb + 4 oz`, and so can volumes, but not one to the other. Numbers are exact, so a third is 1/3 and not 0.33.
 
 Pasting can change a number, so two forms are refused in any amount of an ingredient, even in a sum or a second amount:

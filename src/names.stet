@@ -10,7 +10,7 @@ pub type Name = Text where not has_amount(it)
 fn has_amount(text: Str) -> Bool {
   var rest = text
   loop {
-    (before, from_number) = unicode.split_prefix_where(rest, c => not (is_digit(c) or is_glyph(c)))
+    (before, from_number) = unicode.split_prefix_where(rest, c => not is_numeral(c))
     if from_number.is_empty() { return false }
 
     rest = skip_number(from_number)
@@ -57,6 +57,9 @@ fn skip_digits(text: Str) -> Str? {
   (digits, rest) = unicode.split_prefix_where(text, c => is_digit(c))
   if digits.is_empty() { none } else { rest }
 }
+
+// Says whether the character is a digit of any script, or a fraction such as ½.
+pub fn is_numeral(c: Char) -> Bool { is_digit(c) or is_glyph(c) }
 
 // These two know more than numerals.parse does, since a cook also reads ⅕ and ２ as amounts.
 fn is_glyph(c: Char) -> Bool { c is '¼'..='¾' | '⅐'..='⅞' }

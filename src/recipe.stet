@@ -170,13 +170,26 @@ fn parse_amount(words: [Text]) -> (Quantity, Unit?, Size) {
     else fail Mistake.no_unit
   if not ends_term(words[unit_at]) {
     number = words[..unit_at].join(" ")
-    count = numerals.parse_positive(number) else fail Mistake.bad_amount
+    count = numerals.parse_positive(number) else fail blame(words[..=unit_at])
     if doubt_about(number, none) is some(doubt) { fail doubt }
     return (Quantity { kind: :whole, amount: count }, none, unit_at + 1)
   }
 
-  sum = parse_sum(words) else fail Mistake.bad_amount
+  sum = parse_sum(words) else fail blame(words[..=unit_at])
   (sum.quantity(), sum.unit, sum.word_count)
+}
+
+// Says why words that end with a unit aren't an amount. In "8 fl oz" or "8fl oz", the number is
+// fine, and so the unit is what can't be read.
+fn blame(words: [Text]) -> Mistake {
+  text = words.join(" ")
+  (number, rest) = unicode.split_suffix_where(text, c => not names.is_numeral(c))
+  has_words_next = rest.chars.first() is some(c) and (c == ' ' or unicode.is_letter(c))
+  if has_words_next and numerals.parse_positive(number) is not none {
+    :no_unit
+  } else {
+    :bad_amount
+  }
 }
 
 // One term, such as "1 1/2 cups", or several that are added up. `unit` is that of the first.
