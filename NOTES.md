@@ -1,7 +1,7 @@
 # Notes
 
 ## Open questions
-- With `--at-least`, is a batch enough if only a minor ingredient, such as the salt, reaches the servings wanted? I've taken it that it is, since an ingredient may still stray either way, and that's where rule 10 draws the line. A cook can hold the main ones closer with `+-0%`.
+None.
 
 ## Rules that always hold
 1. I'm never asked for part of an egg, or of anything else that won't divide.
@@ -51,6 +51,7 @@
 
 ### Settled by the owner
 - A batch isn't refused because the yield that it really makes isn't nearby, since it can still be cooked. Rule 10 tells the cook. With `--at-least`, rule 14 comes first.
+- With `--at-least`, one ingredient that's enough makes the batch enough, even if it's the salt.
 - "Most convenient" weighs scoops against the distance from what was asked for.
   - Only the sizes that README.md lists are tried, even where another would score better.
   - A compromise costs half a scoop when batches are compared, and nothing when an ingredient's scoops are chosen.
