@@ -59,15 +59,20 @@ pub spec fn is_nearest(tenths: Int, number: Fraction) -> Bool {
   (2 * tenths - 1) * number.bottom() <= 20 * number.top() < (2 * tenths + 1) * number.bottom()
 }
 
+spec fn says_nearest(text: [u8], number: Fraction) -> Bool {
+  decimal_in(text) is some(read) and read.bottom > 0 and any tenths: Nat {
+    read.top * 10 == tenths.value() * read.bottom and is_nearest(tenths.value(), number)
+  }
+}
+
 // Says that a text such as "about 3.3" or "under 0.1" is the number, rounded to one place. With
-// neither word, it has to be exact.
+// neither word, it has to be exact too.
 pub spec fn says_rounded(text: [u8], number: Fraction) -> Bool {
   if text == "under 0.1" { return is_nearest(0, number) }
-  digits = text.strip_prefix("about ") else return says_decimal(text, number)
-  decimal_in(digits) is some(read) and read.bottom > 0 and any tenths: Nat {
-    tenths.value() > 0
-      and read.top * 10 == tenths.value() * read.bottom
-      and is_nearest(tenths.value(), number)
+  if text.strip_prefix("about ") is some(digits) {
+    says_nearest(digits, number) and not is_nearest(0, number)
+  } else {
+    says_nearest(text, number) and says_decimal(text, number)
   }
 }
 
