@@ -217,6 +217,9 @@ fn describe_compromises(plan: Plan) -> Text {
   // A cook who won't accept fewer servings never has a batch that's all short.
   claim if plan.request.at_least { not is_all_short(plan) }
 
+  // Settling this before any text is built saves the prover a long search.
+  prove if plan.request.at_least { not is_all_short(plan) }
+
   listed = compromises(plan)
   if listed.is_empty() { return "No compromises.\n" }
 
