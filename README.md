@@ -126,7 +126,7 @@ With `--at-least`, it tries no size below the servings wanted, and a size only w
 Weighing counts as one scoop. An ingredient that can be weighed or scooped takes the way of less effort, and is weighed if they're equal.
 
 An ordinary recipe takes a fraction of a second, even for a catering batch. The search has no time limit, and these can take from half a minute to far longer:
-- thousands of ingredients;
+- thousands of ingredients or of measures;
 - a tolerance at or near 0% in a large batch, if the measures, the scale's step or the amounts are long decimals;
 - a measure that's minute beside the others, as in `1 cup, 0.00001 tsp`.
 
