@@ -837,3 +837,97 @@ test "a refusal blames the number if that's what's wrong" {
   expect scale("serves 4\n{amount} milk\n", ["--serves", "8", spoons]) == 2
   expect complained("line 2: expected an amount above 0")
 }
+
+test "a recipe may be pasted, with CR LF, capitals, long names and typeset fractions" {
+  text = "Title: Tortilla soup\r\nServes: 2\r\n½ whole onion\r\n1½ Cups stock\r\n"
+    + "1 Tablespoon plus 1 tsp. oil, ±0%\r\n1 whole L egg\r\n2 whole whole-wheat tortillas\r\n"
+  expect scale(text, ["-s", "4", spoons]) == 0
+  expect Stdout.out == """
+    Tortilla soup
+    Makes 4 servings (2 × the recipe)
+
+    onion                  1
+    stock                  3 cups          = 3 × 1 cup
+    oil                    2 tbsp + 2 tsp  = 2 × 1 tbsp, 2 × 1 tsp
+    L egg                  2
+    whole-wheat tortillas  4
+
+    No compromises.
+
+    """
+}
+
+test "one ingredient that's enough makes the batch enough" {
+  text = "serves 4\n1 cup rice +-15%\n2 cups stock +-15%\n"
+  expect scale(text, ["-s", "9", "-m", "1 cup, 1 tbsp", "--nearby", "0%", "--at-least"]) == 0
+  expect Stdout.out == """
+    Makes 9 servings (2 1/4 × the recipe)
+
+    rice   2 cups  = 2 × 1 cup
+    stock  5 cups  = 5 × 1 cup
+
+    Compromises:
+    - rice: about 11.1% less than this batch calls for (15% allowed).
+    - stock: about 11.1% more than this batch calls for (15% allowed).
+
+    """
+}
+
+test "one exact scoop beats weighing that strays, and weighing wins a tie" {
+  text = """
+    serves 4
+    1 cup (121 g) flour
+    2 cups (242 g) oats
+    1/4 cup (50 g) sugar
+    1 whole egg +-0%
+    """
+  expect scale(text, ["--serves", "4", "--measures", "1 cup, 1/4 cup", "--scale", "5 g"]) == 0
+  expect Stdout.out == """
+    Makes 4 servings (1 × the recipe)
+
+    flour  1 cup  = 1 × 1 cup
+    oats   240 g  = on the scale
+    sugar  50 g   = on the scale
+    egg    1
+
+    Compromises:
+    - oats: about 0.8% less than this batch calls for (5% allowed).
+
+    """
+}
+
+test "a yield that's rounded to be read is no compromise" {
+  expect scale("serves 25\n2500 g rice\n", ["--serves", "1.04", "--scale", "1 g"]) == 0
+  expect Stdout.out == """
+    Makes about 1 serving (exactly 1 1/25, or 26/625 × the recipe)
+
+    rice  104 g  = on the scale
+
+    No compromises.
+
+    """
+}
+
+test "a second --serves or --scale replaces the first" {
+  options: List<Str> = ["--serves", "2", "--scale", "1 oz", "--serves", "6", "--scale", "5 g"]
+  expect scale("serves 4\n200 g rice\n", options) == 0
+  expect Stdout.out == """
+    Makes 6 servings (1 1/2 × the recipe)
+
+    rice  300 g  = on the scale
+
+    No compromises.
+
+    """
+}
+
+test "a weight that's added to a volume is bad input" {
+  text = "serves 4\n1 whole egg\n1 cup + 50 g flour\n"
+  expect scale(text, ["--serves", "8", "--measures", "1 cup", "--scale", "1 g"]) == 2
+  expect complained("line 3: a weight and a volume can't be added together")
+}
+
+test "a percentage at the end of a line needs its +-" {
+  expect scale("serves 4\n1 cup flour 2%\n", ["--serves", "8", "--measures", "1 cup"]) == 2
+  expect complained("line 2: a percentage at the end needs +- before it")
+}
