@@ -2,15 +2,43 @@
 // so it can't hold a number that might be an amount.
 import unicode
 import ./fraction { Fraction }
+import ./mistakes { Mistake }
 import ./numerals
+import ./units { Unit }
 
 pub type Name = Text where not has_amount(it)
+
+// Reads the words that follow a line's amounts.
+pub fn parse(words: [Text]) -> Name {
+  if has_cups_or_spoons(words) { fail Mistake.amount_in_name }
+
+  name = copy words.join(" ").trim_suffix(",").trim()
+  if name.is_empty() { fail Mistake.no_name }
+  Name.of(name) else fail Mistake.amount_in_name
+}
+
+const punctuation = ascii_set("(),;+")
+
+// A cup or a spoon that comes first, or after a number, is an amount even where a Name could hold
+// it, as in "2 whole cups oil". The other units are also ordinary words, as in "2 whole L eggs".
+fn has_cups_or_spoons(words: [Text]) -> Bool {
+  for at, word in words {
+    if is_cup_or_spoon(word.trim_chars(punctuation))
+        and (at == 0 or numerals.parse(words[at - 1].trim_chars(punctuation)) is not none) {
+      return true
+    }
+  }
+
+  false
+}
+
+fn is_cup_or_spoon(word: Str) -> Bool { Unit.parse(word) is some(unit) and unit.is_cup_or_spoon }
 
 // Any number counts as an amount, unless it's written as in "2% milk", "14-oz can" or "V8 juice".
 fn has_amount(text: Str) -> Bool {
   var rest = text
   loop {
-    (before, from_number) = unicode.split_prefix_where(rest, c => not is_numeral(c))
+    (before, from_number) = unicode.split_prefix_where(rest, c => not numerals.is_numeral(c))
     if from_number.is_empty() { return false }
 
     rest = skip_number(from_number)
@@ -43,7 +71,7 @@ fn skip_number(text: Str) -> Str {
 // Splits off a fraction such as 3/4 or ¾, if `text` starts with one.
 fn split_fraction(text: Str) -> (Str, Str)? {
   first = try text.chars.first()
-  if is_glyph(first) {
+  if numerals.is_glyph(first) {
     return (text[..first.utf8_size()], text[first.utf8_size()..])
   }
 
@@ -54,16 +82,6 @@ fn split_fraction(text: Str) -> (Str, Str)? {
 }
 
 fn skip_digits(text: Str) -> Str? {
-  (digits, rest) = unicode.split_prefix_where(text, c => is_digit(c))
+  (digits, rest) = unicode.split_prefix_where(text, c => numerals.is_digit(c))
   if digits.is_empty() { none } else { rest }
-}
-
-// Says whether the character is a digit of any script, or a fraction such as ½.
-pub fn is_numeral(c: Char) -> Bool { is_digit(c) or is_glyph(c) }
-
-// These two know more than numerals.parse does, since a cook also reads ⅕ and ２ as amounts.
-fn is_glyph(c: Char) -> Bool { c is '¼'..='¾' | '⅐'..='⅞' }
-
-fn is_digit(c: Char) -> Bool {
-  unicode.category(c) is :decimal_number | :other_number and not is_glyph(c)
 }

@@ -1,6 +1,7 @@
 // Reads and writes numbers as a cook writes them.
 import big { Nat }
 import system
+import unicode
 import ./fraction { Fraction, Positive }
 import ./reading { says_decimal, says_number, says_rounded, whole_in }
 
@@ -48,6 +49,16 @@ pub fn may_be_thousands(text: Str) -> Bool {
     and 1 <= whole.size <= 3
     and not whole.starts_with("0")
     and places.size == 3
+}
+
+// Says whether the character is a digit of any script, or a fraction such as ½.
+pub fn is_numeral(c: Char) -> Bool { is_digit(c) or is_glyph(c) }
+
+// These two know more than `parse` does, since a cook also reads ⅕ and ２ as amounts.
+pub fn is_glyph(c: Char) -> Bool { c is '¼'..='¾' | '⅐'..='⅞' }
+
+pub fn is_digit(c: Char) -> Bool {
+  unicode.category(c) is :decimal_number | :other_number and not is_glyph(c)
 }
 
 // A number whose decimal places come to an end, since its denominator is a power of ten.

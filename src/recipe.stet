@@ -1,6 +1,7 @@
 // A recipe, and the text that it's read from.
 import unicode
 import ./fraction { Fraction, Positive }
+import ./mistakes { Mistake }
 import ./names { Name }
 import ./numerals
 import ./tolerance { Tolerance }
@@ -19,26 +20,6 @@ pub type Quantities = List<Quantity>
 pub data Ingredient { name: Name, quantities: Quantities, unit: Unit?, stray: Tolerance }
 
 pub data Recipe { title: Text?, serves: Positive, ingredients: List<Ingredient> }
-
-const unit_names = "cups, tbsp, tsp, ml, l, g, kg, oz, lb or whole"
-
-const amount_advice =
-  "take it out, give it a line of its own, or write a size with a hyphen, as in \"14-oz can\""
-
-pub table Mistake  | message: Str {
-  bad_serves       | "expected a number above 0, as in \"serves 4\""
-  repeated         | "an earlier line already gives this"
-  no_unit          | "expected {unit_names}, as in \"1 cup milk\" or \"2 whole eggs\""
-  bad_amount       | "expected an amount above 0, such as 2, 0.5 or 1 1/2"
-  maybe_mixed      | "is a space missing? For a fraction such as 11/2, write 1 1/2 or 5 1/2"
-  maybe_thousands  | "does the point mark thousands? For a number such as 1.500, write 1500 or 1.5"
-  mixed_sum        | "a weight and a volume can't be added together"
-  amounts_disagree | "the amount in parentheses is more than 15% away from the first"
-  no_name          | "the ingredient has no name"
-  amount_in_name   | "the name has an amount in it, which wouldn't be scaled: {amount_advice}"
-  bad_stray        | "expected a percentage below 100%, as in \"+-5%\""
-  unmarked_percent | "a percentage at the end needs +- before it, or a \"+-5%\" after it"
-}
 
 pub type RecipeError = bad_line(number: Int, mistake: Mistake) | no_serves | no_ingredients
 
@@ -123,13 +104,13 @@ fn parse_description(text: Str) -> (Quantities, Unit?, Name) {
     return (
       reconcile(first.quantity(), second.quantity()),
       first.unit,
-      parse_name(split_words(rest)),
+      names.parse(split_words(rest)),
     )
   }
 
   words = split_words(text)
   (quantity, unit, name_start) = parse_amount(words)
-  ([quantity], unit, parse_name(words[name_start..]))
+  ([quantity], unit, names.parse(words[name_start..]))
 }
 
 // Splits "1 cup (120 g) flour" into its two amounts and the rest.
@@ -183,7 +164,7 @@ fn parse_amount(words: [Text]) -> (Quantity, Unit?, Size) {
 // fine, and so the unit is what can't be read.
 fn blame(words: [Text]) -> Mistake {
   text = words.join(" ")
-  (number, rest) = unicode.split_suffix_where(text, c => not names.is_numeral(c))
+  (number, rest) = unicode.split_suffix_where(text, c => not numerals.is_numeral(c))
   has_words_next = rest.chars.first() is some(c) and (c == ' ' or unicode.is_letter(c))
   if has_words_next and numerals.parse_positive(number) is not none {
     :no_unit
@@ -234,22 +215,3 @@ fn ends_term(word: Str) -> Bool {
   units.split_unit(word) is some((number, _))
     and (number.is_empty() or numerals.parse(number) is not none)
 }
-
-fn parse_name(words: [Text]) -> Name {
-  // A cup or a spoon is refused even where a Name could hold it, as in "2 whole cups oil". The
-  // other units are also ordinary words, as in "2 whole L eggs".
-  for at, word in words {
-    if is_cup_or_spoon(word.trim_chars(punctuation))
-        and (at == 0 or numerals.parse(words[at - 1].trim_chars(punctuation)) is not none) {
-      fail Mistake.amount_in_name
-    }
-  }
-
-  name = copy words.join(" ").trim_suffix(",").trim()
-  if name.is_empty() { fail Mistake.no_name }
-  Name.of(name) else fail Mistake.amount_in_name
-}
-
-const punctuation = ascii_set("(),;+")
-
-fn is_cup_or_spoon(word: Str) -> Bool { Unit.parse(word) is some(unit) and unit.is_cup_or_spoon }
