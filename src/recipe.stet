@@ -4,6 +4,7 @@ import ./fraction { Fraction, Positive }
 import ./mistakes { Mistake }
 import ./names { Name }
 import ./numerals
+import ./pasted
 import ./tolerance { Tolerance }
 import ./units { Kind, Unit }
 
@@ -34,8 +35,8 @@ pub fn RecipeError.message(self) -> Text {
 // An ingredient that doesn't say how far it may stray gets `default_stray`.
 pub fn parse(text: Str, default_stray: Tolerance) -> Recipe {
   var title: Text? = none, serves: Positive? = none, ingredients = List<Ingredient>()
-  for index, line in split_lines(text.trim_prefix("\u{feff}")) {
-    words = split_words(line)
+  for index, line in pasted.split_lines(text) {
+    words = pasted.split_words(line)
     keyword = words.first() else continue
     if keyword.starts_with("#") { continue }
 
@@ -60,31 +61,8 @@ pub fn parse(text: Str, default_stray: Tolerance) -> Recipe {
   Recipe { title, serves: serves else fail RecipeError.no_serves, ingredients }
 }
 
-// Whatever shows as a new line has to be one, or a comment could hide the ingredient below it.
-fn split_lines(text: Str) -> List<Text> {
-  var plain = copy text
-  for ending in ["\r\n", "\r", "\u{b}", "\u{c}", "\u{85}", "\u{2028}", "\u{2029}"] {
-    plain = plain.replace(ending, "\n")
-  }
-
-  plain.lines().map(line => copy line)
-}
-
-// Recipes that are pasted from the web often have no-break or thin spaces.
-fn split_words(text: Str) -> List<Text> { unicode.words(text).map(word => copy word) }
-
-// Writes each +- and +/- as ±. In a pasted one, the - may be a typeset minus, hyphen or dash.
-fn mark_tolerance(line: Str) -> Text {
-  var marked = copy line
-  for minus in "-\u{2212}\u{2010}\u{2011}\u{2012}\u{2013}\u{2014}\u{2015}".chars {
-    marked = marked.replace("+/{minus}", "±").replace("+{minus}", "±")
-  }
-
-  marked
-}
-
 fn parse_ingredient(line: Str, default_stray: Tolerance) -> Ingredient {
-  marked = mark_tolerance(line)
+  marked = pasted.mark_tolerance(line)
   (description, percent) = marked.cut_text("±")
   (quantities, unit, name) = parse_description(description)
 
@@ -104,11 +82,11 @@ fn parse_description(text: Str) -> (Quantities, Unit?, Name) {
     return (
       reconcile(first.quantity(), second.quantity()),
       first.unit,
-      names.parse(split_words(rest)),
+      names.parse(pasted.split_words(rest)),
     )
   }
 
-  words = split_words(text)
+  words = pasted.split_words(text)
   (quantity, unit, name_start) = parse_amount(words)
   ([quantity], unit, names.parse(words[name_start..]))
 }
@@ -121,7 +99,7 @@ fn split_two_amounts(text: Str) -> (Sum, Sum, Str)? {
 }
 
 fn parse_lone_sum(text: Str) -> Sum? {
-  words = split_words(text)
+  words = pasted.split_words(text)
   sum = try parse_sum(words)
   if sum.word_count == words.size { sum } else { none }
 }
