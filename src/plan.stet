@@ -1,9 +1,10 @@
 // A scaled recipe that keeps the rules. Nothing can be proved about the search that proposes one,
 // so its answer is checked here, and the claims say that no Plan can skip the check.
 import big { Nat }
+import ./amounts { Quantity }
 import ./fraction { Fraction, Positive }
 import ./kitchen { Measure, Scale, Scoop, add_up_to }
-import ./recipe { Ingredient, Quantity, Recipe }
+import ./recipe { Ingredient, Recipe }
 import ./units { Kind }
 import ./tolerance { Tolerance, allows, is_within }
 

@@ -1,3 +1,6 @@
+import ./fraction { Fraction }
+import ./units { Unit }
+
 fn read(text: Str) -> Recipe { parse(text, Fraction(1, 20)) }
 
 // Reads one ingredient, and writes its fields back.
@@ -68,6 +71,11 @@ test "a weight is read exactly, in any of its units" {
 test "a weight and a volume can't be added" {
   amount = each("1 cup + 50 g", "1 lb plus 1 tbsp", "1l + 1 cup + 2oz")
   expect fields("{amount} flour") fails :bad_line(2, :mixed_sum)
+}
+
+test "whole things are never added, to each other or to anything else" {
+  amount = each("2 whole + 1 whole", "2 whole plus 1 cup", "1 cup + 2 whole", "1 cup + 11/2 whole")
+  expect fields("{amount} eggs") fails :bad_line(2, :amount_in_name)
 }
 
 test "a weight and a volume are both kept, and neither is part of the name" {

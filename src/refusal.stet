@@ -1,7 +1,8 @@
 // A request that no nearby batch meets, and the ingredients in the way. The search has to show how
 // it would measure each of the others, so that its list can be checked here.
+import ./amounts { Quantity }
 import ./plan { Flaw, Line, Portion, Request, is_enough, is_sound }
-import ./recipe { Ingredient, Quantity }
+import ./recipe { Ingredient }
 import ./tolerance { Tolerance, allows_a_whole_number, no_whole_number_within }
 
 // `lines` has each ingredient's line for the servings wanted, or none if it's stuck.

@@ -2,6 +2,7 @@
 import big { Nat }
 import printf
 import unicode
+import ./amounts { Quantity }
 import ./fraction { Fraction, Positive }
 import ./kitchen { Measure, Scale, Scoop, add_up_to }
 import ./numerals
@@ -388,10 +389,11 @@ pub fn describe_refusal(refused: Refusal) -> Text {
   }
 
   for ingredient in stuck {
-    ideal = ingredient.quantities[0].amount.times(request.wanted).over(request.recipe.serves)
+    first = ingredient.quantities[0]
+    ideal = first.amount.times(request.wanted).over(request.recipe.serves)
     name = printf.replace_control_chars(ingredient.name)
     allowed = tolerance.percent(ingredient.stray)
-    text.add("- {name}: {describe_as_written(ingredient, ideal)} ({allowed} allowed)\n")
+    text.add("- {name}: {describe_as_written(first, ideal)} ({allowed} allowed)\n")
   }
 
   text.add("Let them stray further, or try other measures or a wider --nearby.")
@@ -407,8 +409,8 @@ fn has_only_a_weight(ingredient: Ingredient) -> Bool {
   ingredient.quantities.all(quantity => quantity.kind is :weight)
 }
 
-// Writes an amount of the ingredient in the terms that its line begins with.
-fn describe_as_written(ingredient: Ingredient, amount: Fraction) -> Text {
-  unit = ingredient.unit else return numerals.mixed(amount)
+// Writes an amount in the terms that the recipe's own quantity was written in.
+fn describe_as_written(written: Quantity, amount: Fraction) -> Text {
+  unit = written.unit else return numerals.mixed(amount)
   if unit.is_cup_or_spoon { units.describe_volume(amount) } else { unit.describe_amount(amount) }
 }
