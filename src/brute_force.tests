@@ -12,7 +12,7 @@ type Amount = Int where 1 <= it <= 120
 pub type Percent = Int where 0 <= it <= 40
 
 // Returns the fewest scoops that make each amount up to `most`, or none where nothing does.
-pub fn fewest_scoops(spoons: [Spoon], most: Int) -> List<Int?> {
+fn fewest_scoops(spoons: [Spoon], most: Int) -> List<Int?> {
   var fewest: List<Int?> = [0]
   for amount in 1..=most {
     shorter =
@@ -27,7 +27,9 @@ fn effort(scoops: Int, amount: Int, ideal: Int) -> Fraction {
   Fraction(u64(scoops * max(amount, ideal).pow(4)), u64(min(amount, ideal).pow(4)))
 }
 
-fn list_spoons(spoons: [Spoon]) -> Text { spoons.map(spoon => "{spoon} tsp").join(", ") }
+fn list_spoons(spoons: [Spoon], parts: Parts = 1) -> Text {
+  spoons.map(spoon => "{spoon}/{parts} tsp").join(", ")
+}
 
 fn small(number: Fraction) -> Int { numerals.mixed(number).to_int() else panic("it's whole") }
 
@@ -68,7 +70,7 @@ pub type Step = Int where 1 <= it <= 5
 // Volumes are in parts of a teaspoon, so that measures can be halves and thirds.
 pub type Parts = Int where 1 <= it <= 6
 
-pub fn Written.line(self, at: Int, parts: Parts = 1) -> Text {
+fn Written.line(self, at: Int, parts: Parts) -> Text {
   volume = "{numerals.mixed(Fraction(u64(@amount), u64(parts)))} tsp"
   amounts = match @form {
     :whole => "{@amount} whole"
@@ -80,14 +82,10 @@ pub fn Written.line(self, at: Int, parts: Parts = 1) -> Text {
   "\n{amounts} x{at} +-{@stray}%"
 }
 
-pub fn with_step(request: Request, step: Step?) -> Request {
-  with_scale(request, step.map(grams => "{grams} g") else "")
-}
-
 // An amount in the recipe, and the sizes that it has to be made up of.
 pub data Means { amount: Int, sizes: List<Spoon>, is_weighed: Bool = false }
 
-pub fn Written.means(self, spoons: [Spoon], step: Step?) -> List<Means> {
+fn Written.means(self, spoons: [Spoon], step: Step?) -> List<Means> {
   var means = List<Means>()
   if @form is :whole { means.push(Means { amount: @amount, sizes: [1] }) }
   if @form is :volume | :both { means.push(Means { amount: @amount, sizes: spoons }) }
@@ -98,43 +96,96 @@ pub fn Written.means(self, spoons: [Spoon], step: Step?) -> List<Means> {
   means
 }
 
-// Here a scale is top / bottom recipes.
-pub type Scale = (Int, Int)
+// A batch's size, as top / bottom times the recipe.
+pub type Ratio = (Int, Int)
 
-pub fn is_smaller(a: Scale, b: Scale) -> Bool { a.0 * b.1 < b.0 * a.1 }
+pub fn is_smaller(a: Ratio, b: Ratio) -> Bool { a.0 * b.1 < b.0 * a.1 }
 
-// Says whether the recipe works when it's scaled by top / bottom.
-pub fn works(written: [Written], spoons: [Spoon], step: Step?, top: Int, bottom: Int) -> Bool {
-  written.all(each => each.means(spoons, step).any(means => {
-    most = 2 * means.amount * top / bottom
-    fewest = fewest_scoops(means.sizes, most)
-    any amount in 0..=most {
-      gap = (amount * bottom - means.amount * top).abs()
-      fewest[amount] is not none and 100 * gap <= each.stray * means.amount * top
-    }
-  }))
+// A request, in the model's terms.
+pub data Case {
+  written: List<Written>,
+  spoons: List<Spoon>,
+  step: Step?,
+  parts: Parts = 1,
+  serves: Count,
+  wanted: Count,
+  nearby: Percent,
+  at_least: Bool,
 }
 
-// Says whether the scale is no less than the one asked for, and lets some ingredient have all that
-// the one asked for calls for.
-pub fn can_be_enough(
-  written: [Written],
-  spoons: [Spoon],
-  step: Step?,
-  scale: Scale,
-  asked: Scale,
-) -> Bool {
-  (top, bottom) = scale
-  not is_smaller(scale, asked) and written.any(each => each.means(spoons, step).any(means => {
-    most = 2 * means.amount * top / bottom
-    fewest = fewest_scoops(means.sizes, most)
-    any amount in 0..=most {
-      gap = (amount * bottom - means.amount * top).abs()
-      fewest[amount] is not none
-        and 100 * gap <= each.stray * means.amount * top
-        and amount * asked.1 >= means.amount * asked.0
+pub fn Case.request(self) -> Request {
+  var text = "serves {@serves}"
+  for at, each in @written { text.add(each.line(at, @parts)) }
+  request = ask(text, u64(@wanted), list_spoons(@spoons, @parts), u64(@nearby))
+  Request { ..with_scale(request, @step.map(grams => "{grams} g") else ""), at_least: @at_least }
+}
+
+pub fn Case.asked(self) -> Ratio { (@wanted, @serves) }
+
+// An amount that the means can make, and the fewest scoops or steps that make it.
+pub data Measured { means: Means, amount: Int, scoops: Int }
+
+// Returns the ratio for which this amount would be exact.
+pub fn Measured.own_ratio(self) -> Ratio { (@amount, @means.amount) }
+
+// Tries every amount of the ingredient, and returns those that can be measured and are in range.
+pub fn Case.in_range(self, each: Written, ratio: Ratio) -> List<Measured> {
+  (top, bottom) = ratio
+  var found = List<Measured>()
+  for means in each.means(@spoons, @step) {
+    ideal = means.amount * top
+    for amount, fewest in fewest_scoops(means.sizes, 2 * ideal / bottom) {
+      if fewest is some(scoops) and 100 * (amount * bottom - ideal).abs() <= each.stray * ideal {
+        found.push(Measured { means, amount, scoops })
+      }
     }
-  }))
+  }
+
+  found
+}
+
+// Says whether the amount is all that the servings wanted call for.
+pub fn Case.is_enough(self, measured: Measured) -> Bool {
+  not is_smaller(measured.own_ratio(), @asked())
+}
+
+fn Case.can_be_enough(self, ratio: Ratio) -> Bool {
+  not is_smaller(ratio, @asked())
+    and @written.any(each => @in_range(each, ratio).any(measured => @is_enough(measured)))
+}
+
+// Says whether the cook would accept some batch of this size.
+pub fn Case.is_allowed(self, ratio: Ratio) -> Bool {
+  (top, bottom) = ratio
+  100 * (top * @serves - @wanted * bottom).abs() <= @nearby * @wanted * bottom
+    and @written.all(each => not @in_range(each, ratio).is_empty())
+    and (not @at_least or @can_be_enough(ratio))
+}
+
+// Returns each ratio at which some amount is at either edge of an ingredient's range.
+pub fn Case.edges(self) -> List<Ratio> {
+  var edges = List<Ratio>()
+  for each in @written {
+    for means in each.means(@spoons, @step) {
+      for amount in 1..=2 * means.amount * @wanted / @serves + 1 {
+        edges.push((amount * 100, means.amount * (100 + each.stray)))
+        edges.push((amount * 100, means.amount * (100 - each.stray)))
+      }
+    }
+  }
+
+  edges
+}
+
+// Expects a refusal that names just the ingredients that can't be measured as asked.
+pub fn expect_refusal(case: Case) {
+  var stuck = List<Text>()
+  for at, each in case.written {
+    if case.in_range(each, case.asked()).is_empty() { stuck.push("x{at}") }
+  }
+
+  expect case.at_least or not stuck.is_empty()
+  expect stuck_in(case.request()) == stuck
 }
 
 test "a request is refused just when no nearby batch works, and names just what's stuck" (
@@ -145,34 +196,14 @@ test "a request is refused just when no nearby batch works, and names just what'
   wanted: Count,
   nearby: Percent,
 ) {
-  at_least = each(false, true)
+  case = Case { written, spoons, step, serves, wanted, nearby, at_least: each(false, true) }
 
-  // If any scale works, so does the lowest one that's allowed, or else one at which some amount has
+  // If any ratio works, so does the lowest one that's allowed, or else one at which some amount has
   // just come into an ingredient's range.
-  var scales: List<(Int, Int)> = [(wanted * (100 - nearby), serves * 100), (wanted, serves)]
-  var text = "serves {serves}"
-  for at, each in written {
-    text.add(each.line(at))
-    for means in each.means(spoons, step) {
-      for amount in 1..=2 * means.amount * wanted / serves + 1 {
-        scales.push((amount * 100, means.amount * (100 + each.stray)))
-      }
-    }
-  }
-
-  is_workable = scales.any(((top, bottom)) => {
-    100 * (top * serves - wanted * bottom).abs() <= nearby * wanted * bottom
-      and works(written, spoons, step, top, bottom)
-      and (not at_least or can_be_enough(written, spoons, step, (top, bottom), (wanted, serves)))
-  })
-
-  asked = with_step(ask(text, u64(wanted), list_spoons(spoons), u64(nearby)), step)
-  request = Request { ..asked, at_least }
-  if is_workable {
-    expect find_plan(request).lines.size == 3
+  lowest: List<Ratio> = [(wanted * (100 - nearby), serves * 100), case.asked()]
+  if (lowest + case.edges()).any(ratio => case.is_allowed(ratio)) {
+    expect find_plan(case.request()).lines.size == 3
   } else {
-    stuck = [0, 1, 2].filter(at => not works([written[at]], spoons, step, wanted, serves))
-    expect at_least or not stuck.is_empty()
-    expect stuck_in(request) == stuck.map(at => "x{at}")
+    expect_refusal(case)
   }
 }
