@@ -1,3 +1,5 @@
+import ./portion_helpers { items, scoops, steps }
+
 fn pancakes() -> Request {
   Request {
     recipe: recipe.parse("serves 4\n2 whole eggs +-20%\n1 cup milk", Fraction(1, 20)),
@@ -5,12 +7,6 @@ fn pancakes() -> Request {
     wanted: Fraction(5),
     nearby: Fraction(1, 5),
   }
-}
-
-fn items(count: u64) -> Portion { :items(Nat.from_u64(count)) }
-
-fn scoops(times: u64, measure: Str) -> Portion {
-  :scoops([Scoop { measure: kitchen.parse_measures(measure)[0], times: Nat.from_u64(times) }])
 }
 
 fn propose(servings: u64, take portions: List<Portion>) -> Plan {
@@ -63,10 +59,6 @@ expect propose(4, [items(2), items(48)]) fails :wrong_kind
 expect propose(4, [items(2), scoops(1, "1 cup")]) fails :measure_not_owned
 expect propose(5, [items(each(0, 1, 4)), scoops(20, "1 tbsp")]) fails :out_of_range
 expect propose(5, [items(2), scoops(each(0, 18, 22), "1 tbsp")]) fails :out_of_range
-
-fn steps(count: u64, step: Str) -> Portion {
-  :steps(kitchen.parse_scale(step) else panic("it's a step"), Nat.from_u64(count))
-}
 
 // Checks one ingredient's portion, for a cook who has a tablespoon and this scale, if it's one.
 fn check_line(line: Str, scale: Str, take portion: Portion) -> Line {

@@ -1,6 +1,6 @@
-import big { Nat }
 import ./fraction { Fraction }
-import ./kitchen { Scoop }
+import ./kitchen
+import ./portion_helpers { items, scoops }
 
 // Halves a recipe whose egg and salt are stuck, and whose figs and milk aren't.
 fn refuse(portions: [Portion?], text: Str = "1 whole egg\n1 tsp salt") -> List<Text> {
@@ -14,23 +14,17 @@ fn refuse(portions: [Portion?], text: Str = "1 whole egg\n1 tsp salt") -> List<T
   Refusal.checked(request, portions).stuck().map(ingredient => copy ingredient.name)
 }
 
-fn items(count: u64) -> Portion { :items(Nat.from_u64(count)) }
+expect refuse([items(1), scoops(1, "1/2 cup"), none, none]) == ["egg", "salt"]
 
-fn scoop(measure: Str) -> Portion {
-  :scoops([Scoop { measure: kitchen.parse_measures(measure)[0], times: Nat.from_u64(1) }])
-}
-
-expect refuse([items(1), scoop("1/2 cup"), none, none]) == ["egg", "salt"]
-
-expect refuse([items(1), scoop("1/2 cup"), none]) fails :wrong_size
-expect refuse([items(1), scoop("1/2 cup")], "") fails :nothing_stuck
+expect refuse([items(1), scoops(1, "1/2 cup"), none]) fails :wrong_size
+expect refuse([items(1), scoops(1, "1/2 cup")], "") fails :nothing_stuck
 
 // A stuck ingredient can't be left off the list.
-expect refuse([items(1), scoop("1/2 cup"), items(each(0, 1)), none]) fails :out_of_range
-expect refuse([items(1), scoop("1/2 cup"), none, scoop("1/2 tsp")]) fails :measure_not_owned
+expect refuse([items(1), scoops(1, "1/2 cup"), items(each(0, 1)), none]) fails :out_of_range
+expect refuse([items(1), scoops(1, "1/2 cup"), none, scoops(1, "1/2 tsp")]) fails :measure_not_owned
 
 // Nor can one that's easy to measure be put on it.
-expect refuse([none, scoop("1/2 cup"), none, none]) fails :wrongly_stuck
+expect refuse([none, scoops(1, "1/2 cup"), none, none]) fails :wrongly_stuck
 expect refuse([items(1), none, none, none]) fails :wrongly_stuck
 
 test "a weight is only stuck if no number of steps will do" {
@@ -48,8 +42,8 @@ test "a weight is only stuck if no number of steps will do" {
 }
 
 // Without a scale, it's the volume that counts, wherever it is on the line.
-expect refuse([items(1), scoop("1/2 cup"), none], "120 g (1 cup) flour") fails :wrongly_stuck
-expect refuse([items(1), scoop("1/2 cup"), none], "240 g (1/3 cup) honey") == ["honey"]
+expect refuse([items(1), scoops(1, "1/2 cup"), none], "120 g (1 cup) flour") fails :wrongly_stuck
+expect refuse([items(1), scoops(1, "1/2 cup"), none], "240 g (1/3 cup) honey") == ["honey"]
 
 // Refuses 5 servings, which call for 2 1/2 of each, and returns how many are stuck.
 fn refuse_fruit(figs: u64, dates: u64, at_least: Bool) -> Int {
