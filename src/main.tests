@@ -7,33 +7,34 @@ import ./fraction { Fraction }
 import ./plan { Proposal }
 import ./search { Search }
 
-fn recipes() -> FakeDisk {
-  var disk = FakeDisk.new()
-  disk.files["custard"] = copy "serves 9\n1 whole egg +-0%\n1 cup + 1 tsp milk\n".bytes
-  disk.files["sticks"] = copy "serves 9\n2 sticks butter\n".bytes
-  disk.files["latin1"] = concat(["serves 9\n1 cup cr", [0xe8], "me\n"])
-  disk.files["escape"] = copy "title \u{1b}[2J\nserves 7\n1 cup + 1 tsp \u{1b}[J\n".bytes
-  disk.files["numbered"] = copy "title \u{1b}[2J\nserves 7\n1 cup + 1 tsp \u{1b}[2J\n".bytes
-  disk
-}
-
 with Env = FakeEnv.new(),
-  Fs, Disk = recipes(),
+  Fs, Disk = FakeDisk.new(),
   Stderr = FakeStderr.new(),
   Stdout, Console = FakeStdout.new()
 
-// Asks for 7 servings, unless `option` says otherwise, and returns the exit code.
-fn spoon(file: Str, option: Str = "--stray=5%") -> u8 {
-  Env.arguments = [file, option]
-  if not option.starts_with("--serves") { Env.arguments.push("--serves=7") }
-  if not option.starts_with("--measures") { Env.arguments.push("--measures=1 cup, 1 tsp") }
+// With no text, the recipe's file is missing.
+fn set_up(text: [u8]?, options: [Str]) {
+  if text is some(bytes) { Fs.files["recipe"] = copy bytes }
+  Env.arguments = ["recipe"]
+  for option in options { Env.arguments.push(option) }
+}
+
+// Runs the command on this recipe, and returns the exit code.
+fn spoon(text: [u8]?, options: [Str]) -> u8 {
+  set_up(text, options)
   main()
 }
 
 fn complained(words: Str) -> Bool { Stdout.out == "" and Stderr.bytes.contains(words) }
 
+const spoons = "--measures=1 cup, 1/2 cup, 1/3 cup, 1/4 cup, 1 tbsp, 1 tsp, 1/2 tsp, 1/4 tsp"
+const cup_and_tbsp = "--measures=1 cup, 1 tbsp"
+const cup_and_tsp = "--measures=1 cup, 1 tsp"
+
+const custard = "serves 9\n1 whole egg +-0%\n1 cup + 1 tsp milk\n"
+
 test "nobody measures seven ninths of an egg" {
-  expect spoon("custard") == 0
+  expect spoon(custard, ["-s", "7", cup_and_tsp]) == 0
   expect Stdout.out == """
     Makes 9 servings (1 × the recipe)
 
@@ -48,37 +49,34 @@ test "nobody measures seven ninths of an egg" {
 }
 
 test "--stray covers the ingredients that don't say" {
-  expect spoon("custard", "--stray=0%") == 0 and Stdout.out.contains("= 1 × 1 cup, 1 × 1 tsp")
+  expect spoon(custard, ["-s", "7", cup_and_tsp, "--stray=0%"]) == 0
+  expect Stdout.out.contains("= 1 × 1 cup, 1 × 1 tsp")
 }
 
 test "it exits with 1 if no nearby batch works" {
-  expect spoon("custard", "--nearby=20%") == 1 and complained("- egg: 7/9 (0% allowed)")
+  expect spoon(custard, ["-s", "7", cup_and_tsp, "--nearby=20%"]) == 1
+  expect complained("- egg: 7/9 (0% allowed)")
 }
 
 test "it exits with 2 for a bad option" {
-  option = each(
-    "--serves=0",
-    "--serves=six",
-    "--measures=5 g",
-    "--scale=1/2 oz",
-    "--stray=5",
-    "--nearby=100%",
+  options: List<Str> = each(
+    ["--serves=0", cup_and_tsp],
+    ["--serves=six", cup_and_tsp],
+    ["--measures=5 g", "--serves=7"],
+    ["--scale=1/2 oz", "--serves=7", cup_and_tsp],
+    ["--stray=5", "--serves=7", cup_and_tsp],
+    ["--nearby=100%", "--serves=7", cup_and_tsp],
   )
-  expect spoon("custard", option) == 2 and complained("spoon: {option.cut('=').0}")
+  expect spoon(custard, options) == 2 and complained("spoon: {options[0].cut('=').0}")
 }
 
 test "it exits with 2 for a bad recipe" {
-  expect spoon("missing") == 2 and complained("no such file")
-  expect spoon("latin1") == 2 and complained("isn't UTF-8")
-  expect spoon("sticks") == 2
+  options: List<Str> = ["-s", "7", cup_and_tsp]
+  expect spoon(none, options) == 2 and complained("no such file")
+  expect spoon(concat(["serves 9\n1 cup cr", [0xe8], "me\n"]), options) == 2
+  expect complained("isn't UTF-8")
+  expect spoon("serves 9\n2 sticks butter\n", options) == 2
   expect complained("line 2: expected cups, tbsp, tsp, ml, l, g, kg, oz, lb or whole")
-}
-
-// Scales a recipe for 2 to 4 servings, and returns the exit code.
-fn double(text: Str, measures: Str = "1 cup, 1 tbsp") -> u8 {
-  Fs.files["recipe"] = copy text.bytes
-  Env.arguments = ["recipe", "--serves", "4", "--measures", measures]
-  main()
 }
 
 test "a second amount that isn't a weight or a volume is refused, with what to do about it" {
@@ -88,7 +86,7 @@ test "a second amount that isn't a weight or a volume is refused, with what to d
     1 cup (2 sticks) butter
     2 whole eggs plus 1 yolk
     """
-  expect double(text, "1 cup") == 2
+  expect spoon(text, ["-s", "4", "-m", "1 cup"]) == 2
   expect complained("line 3: the name has an amount in it, which wouldn't be scaled")
   expect complained("take it out, give it a line of its own, or write a size with a hyphen")
 }
@@ -101,13 +99,13 @@ test "a second amount is refused however it's written" {
     "1 cup 2% milk (240ml)",
     "1 cup mashed banana, from 2-3 bananas",
   )
-  expect double("serves 2\n1 cup milk\n{line}\n") == 2
+  expect spoon("serves 2\n1 cup milk\n{line}\n", ["-s", "4", cup_and_tbsp]) == 2
   expect complained("line 3: the name has an amount in it, which wouldn't be scaled")
 }
 
 test "a percentage, a size or a brand stays in the name" {
   text = "serves 2\n1 cup 2% milk\n1 whole 14-oz can\n1 cup 1 1/2-inch cubes\n1 cup V8 juice\n"
-  expect double(text) == 0
+  expect spoon(text, ["-s", "4", cup_and_tbsp]) == 0
   expect Stdout.out == """
     Makes 4 servings (2 × the recipe)
 
@@ -129,7 +127,7 @@ test "titles, comments, sums and tolerances may hold numbers" {
     1 cup + 2 tbsp sugar +-0%
     1 whole lemon +-0%
     """
-  expect double(text) == 0
+  expect spoon(text, ["-s", "4", cup_and_tbsp]) == 0
   expect Stdout.out == """
     Syrup for 2
     Makes 4 servings (2 × the recipe)
@@ -144,10 +142,8 @@ test "titles, comments, sums and tolerances may hold numbers" {
 
 test "every row and every compromise of a long recipe is printed" {
   names = List.filled_by(400, at => "x{at}")
-  expect double(
-    "serves 2\n1 whole egg +-0%\n" + names.map(name => "49 tsp {name}\n").join(""),
-    "1 cup",
-  ) == 0
+  text = "serves 2\n1 whole egg +-0%\n" + names.map(name => "49 tsp {name}\n").join("")
+  expect spoon(text, ["-s", "4", "-m", "1 cup"]) == 0
   for name in names {
     expect Stdout.out.contains("\n{name.pad_end(4)}  2 cups  = 2 × 1 cup\n")
     expect Stdout.out.contains(
@@ -156,15 +152,9 @@ test "every row and every compromise of a long recipe is printed" {
   }
 }
 
-// Scales a recipe for a cook who owns only a cup, and returns the exit code.
-fn by_the_cup(text: Str, wanted: Str, nearby: Str = "0%", stray: Str = "20%") -> u8 {
-  Fs.files["recipe"] = copy text.bytes
-  Env.arguments = ["recipe", "-s", wanted, "-m", "1 cup", "--nearby", nearby, "--stray", stray]
-  main()
-}
-
 test "twice a recipe for 4 is said to feed 8, though 9 were wanted" {
-  expect by_the_cup("serves 4\n1 cup rice\n1 cup beans\n", "9", stray: "15%") == 0
+  text = "serves 4\n1 cup rice\n1 cup beans\n"
+  expect spoon(text, ["-s", "9", "-m", "1 cup", "--nearby", "0%", "--stray", "15%"]) == 0
   expect Stdout.out == """
     Makes 9 servings (2 1/4 × the recipe)
 
@@ -181,10 +171,7 @@ test "twice a recipe for 4 is said to feed 8, though 9 were wanted" {
 
 test "a recipe for 24 that's printed as written is said to feed 24" {
   text = "serves 24\n1 whole egg\n2 cups flour\n1 cup sugar\n1/2 tsp salt\n"
-  measures = "1 cup, 1/2 cup, 1/3 cup, 1/4 cup, 1 tbsp, 1 tsp, 1/2 tsp, 1/4 tsp"
-  Fs.files["recipe"] = copy text.bytes
-  Env.arguments = ["recipe", "--serves", "17", "--measures", measures]
-  expect main() == 0
+  expect spoon(text, ["--serves", "17", spoons]) == 0
   expect Stdout.out == """
     Makes about 23 servings (exactly 22 19/20, or 153/160 × the recipe)
 
@@ -205,7 +192,8 @@ test "a recipe for 24 that's printed as written is said to feed 24" {
 }
 
 test "a whole ingredient counts toward the real yield like any other" {
-  expect by_the_cup("serves 4\n1 cup rice\n1 whole egg\n", "9", nearby: "5%", stray: "15%") == 0
+  text = "serves 4\n1 cup rice\n1 whole egg\n"
+  expect spoon(text, ["-s", "9", "-m", "1 cup", "--nearby", "5%", "--stray", "15%"]) == 0
   expect Stdout.out == """
     Makes about 8.6 servings (exactly 8 11/20, or 2 11/80 × the recipe)
 
@@ -222,7 +210,8 @@ test "a whole ingredient counts toward the real yield like any other" {
 }
 
 test "a short batch makes at most the largest of its ingredients' own yields" {
-  expect by_the_cup("serves 10\n2 1/2 cups rice\n3 1/3 cups stock\n", "10") == 0
+  text = "serves 10\n2 1/2 cups rice\n3 1/3 cups stock\n"
+  expect spoon(text, ["-s", "10", "-m", "1 cup", "--nearby", "0%", "--stray", "20%"]) == 0
   expect Stdout.out == """
     Makes 10 servings (1 × the recipe)
 
@@ -238,7 +227,8 @@ test "a short batch makes at most the largest of its ingredients' own yields" {
 }
 
 test "a batch that's over makes at least the smallest of its ingredients' own yields" {
-  expect by_the_cup("serves 10\n5/6 cup rice\n1 7/8 cups stock\n", "10") == 0
+  text = "serves 10\n5/6 cup rice\n1 7/8 cups stock\n"
+  expect spoon(text, ["-s", "10", "-m", "1 cup", "--nearby", "0%", "--stray", "20%"]) == 0
   expect Stdout.out == """
     Makes 10 servings (1 × the recipe)
 
@@ -254,7 +244,8 @@ test "a batch that's over makes at least the smallest of its ingredients' own yi
 }
 
 test "a recipe with one ingredient is given its real yield in the same words" {
-  expect by_the_cup("serves 1\n1 whole egg\n", "1.25") == 0
+  text = "serves 1\n1 whole egg\n"
+  expect spoon(text, ["-s", "1.25", "-m", "1 cup", "--nearby", "0%", "--stray", "20%"]) == 0
   expect Stdout.out == """
     Makes 1 1/4 servings (1 1/4 × the recipe)
 
@@ -268,7 +259,8 @@ test "a recipe with one ingredient is given its real yield in the same words" {
 }
 
 test "no other yield is given if some ingredients are short and others over" {
-  expect by_the_cup("serves 10\n5/6 cup rice\n2 1/8 cups stock\n", "10") == 0
+  text = "serves 10\n5/6 cup rice\n2 1/8 cups stock\n"
+  expect spoon(text, ["-s", "10", "-m", "1 cup", "--nearby", "0%", "--stray", "20%"]) == 0
   expect Stdout.out == """
     Makes 10 servings (1 × the recipe)
 
@@ -283,7 +275,8 @@ test "no other yield is given if some ingredients are short and others over" {
 }
 
 test "no other yield is given if an ingredient is exact" {
-  expect by_the_cup("serves 10\n1 cup rice\n2 1/8 cups stock\n", "10") == 0
+  text = "serves 10\n1 cup rice\n2 1/8 cups stock\n"
+  expect spoon(text, ["-s", "10", "-m", "1 cup", "--nearby", "0%", "--stray", "20%"]) == 0
   expect Stdout.out == """
     Makes 10 servings (1 × the recipe)
 
@@ -299,38 +292,34 @@ test "no other yield is given if an ingredient is exact" {
 test "it exits with 4, and prints no recipe, if the search goes wrong" {
   proposal = Proposal { servings: Fraction(7), portions: [:items(Nat.from_u64(1)), :scoops([])] }
   Search.best_batch.answer_next(each(:ok(:found(proposal)), :ok(:stuck([])), :malformed))
-  expect spoon("custard") == 4 and complained("the search")
+  expect spoon(custard, ["-s", "7", cup_and_tsp]) == 4 and complained("the search")
 }
 
 test "it exits with 4 if Python raises an exception" {
   Search.best_batch.answer_next(:failed(glue.LibraryError { message: "division by zero" }))
-  expect spoon("custard") == 4 and complained("the search failed: division by zero")
+  expect spoon(custard, ["-s", "7", cup_and_tsp]) == 4
+  expect complained("the search failed: division by zero")
 }
 
 test "a recipe can't send control characters to the terminal" {
-  expect spoon("escape") == 0 and not Stdout.out.contains("\u{1b}")
+  text = "title \u{1b}[2J\nserves 7\n1 cup + 1 tsp \u{1b}[J\n"
+  expect spoon(text, ["-s", "7", cup_and_tsp]) == 0 and not Stdout.out.contains("\u{1b}")
 }
 
 test "a refused name can't send control characters to the terminal" {
-  expect spoon("numbered") == 2 and complained("line 3") and not Stderr.bytes.contains("\u{1b}")
+  text = "title \u{1b}[2J\nserves 7\n1 cup + 1 tsp \u{1b}[2J\n"
+  expect spoon(text, ["-s", "7", cup_and_tsp]) == 2
+  expect complained("line 3") and not Stderr.bytes.contains("\u{1b}")
 }
 
 test "it exits with 3 if the output is lost" {
   Stdout.lost = true
-  expect spoon("custard") == 3
-}
-
-// Scales a recipe with these options, and returns the exit code.
-fn scale(text: Str, options: [Str]) -> u8 {
-  Fs.files["recipe"] = copy text.bytes
-  Env.arguments = ["recipe"]
-  for option in options { Env.arguments.push(option) }
-  main()
+  expect spoon(custard, ["-s", "7", cup_and_tsp]) == 3
 }
 
 test "an amount is printed in ml just when all its scoops are metric" {
   text = "serves 4\n0.3 l stock\n1/4 tsp salt\n1 tbsp oil\n57.5 ml wine +-0%\n"
-  expect scale(text, ["--serves", "8", "--measures", "250 ml, 100 ml, 1 tbsp, 2.5 ml"]) == 0
+  expect spoon(text, ["--serves", "8", "--measures", "250 ml, 100 ml, 1 tbsp, 2.5 ml"]) == 0
   expect Stdout.out == """
     Makes 8 servings (2 × the recipe)
 
@@ -345,33 +334,33 @@ test "an amount is printed in ml just when all its scoops are metric" {
 }
 
 test "scoops of a litre jug are added up in ml" {
-  expect double("serves 2\n1 l stock\n", "1 l") == 0
+  expect spoon("serves 2\n1 l stock\n", ["-s", "4", "-m", "1 l"]) == 0
   expect Stdout.out.contains("\nstock  2000 ml  = 2 × 1 l\n")
 }
 
 test "a refusal gives a volume in the unit that its line begins with" {
   text = "serves 2\n0.3 litres stock\n10ml + 1/4 tsp rum\n1 tbsp + 5 ml oil\n"
-  expect double(text, "") == 1
+  expect spoon(text, ["-s", "4", "-m", ""]) == 1
   expect complained("- stock: 3/5 l (5% allowed)\n- rum: 22 1/2 ml (5% allowed)\n")
   expect complained("- oil: 2 tbsp + 2 tsp (5% allowed)\n")
 }
 
 test "a weight is never scooped, and a refusal gives it in the unit that its line begins with" {
   text = "serves 2\n1 pound + 6 oz beef\n1/3 kilogram rice\n112.5g butter\n1 cup milk\n"
-  expect double(text) == 1 and not Stderr.bytes.contains("milk")
+  expect spoon(text, ["-s", "4", cup_and_tbsp]) == 1 and not Stderr.bytes.contains("milk")
   expect complained("- beef: 2 3/4 lb (5% allowed)\n- rice: 2/3 kg (5% allowed)\n")
   expect complained("- butter: 225 g (5% allowed)\n")
 }
 
 test "either measures or a scale has to be given" {
-  expect scale("serves 2\n1 whole egg\n", ["--serves", "4"]) == 2
+  expect spoon("serves 2\n1 whole egg\n", ["--serves", "4"]) == 2
   expect complained("spoon: --measures is needed")
 }
 
 test "a weight is printed in the scale's unit, as a decimal" {
   text =
     "serves 4\n1 lb + 4 oz ground beef\n0.5 kg tomatoes\n3 ounces (85 g) cheese\n2 whole onions\n"
-  expect scale(text, ["--serves", "6", "--scale", "0.1 oz"]) == 0
+  expect spoon(text, ["--serves", "6", "--scale", "0.1 oz"]) == 0
   expect Stdout.out == """
     Makes 6 servings (1 1/2 × the recipe)
 
@@ -388,7 +377,7 @@ test "a weight is printed in the scale's unit, as a decimal" {
 
 test "a weighed ingredient counts toward the real yield like any other" {
   text = "serves 4\n100 g rice +-15%\n1 whole egg +-15%\n"
-  expect scale(text, ["--serves", "9", "--scale", "100 g", "--nearby", "0%"]) == 0
+  expect spoon(text, ["--serves", "9", "--scale", "100 g", "--nearby", "0%"]) == 0
   expect Stdout.out == """
     Makes 9 servings (2 1/4 × the recipe)
 
@@ -405,11 +394,9 @@ test "a weighed ingredient counts toward the real yield like any other" {
 
 test "a scale can't measure a volume, or less than a step" {
   text = "serves 2\n1 cup milk\n1 g saffron +-99%\n50 g rice\n"
-  expect scale(text, ["--serves", "4", "--scale", "5 g"]) == 1
+  expect spoon(text, ["--serves", "4", "--scale", "5 g"]) == 1
   expect complained("enough:\n- milk: 2 cups (5% allowed)\n- saffron: 2 g (99% allowed)\nLet")
 }
-
-const spoons = "--measures=1 cup, 1/2 cup, 1/3 cup, 1/4 cup, 1 tbsp, 1 tsp, 1/2 tsp, 1/4 tsp"
 
 test "each ingredient is weighed or scooped, whichever is handier" {
   text = """
@@ -421,7 +408,7 @@ test "each ingredient is weighed or scooped, whichever is handier" {
     1 tsp (6 g) salt
     2/3 cup (120 g) chocolate chips
     """
-  expect scale(text, ["--serves", "36", spoons, "--scale", "5 g"]) == 0
+  expect spoon(text, ["--serves", "36", spoons, "--scale", "5 g"]) == 0
   expect Stdout.out == """
     Makes 36 servings (1 1/2 × the recipe)
 
@@ -447,7 +434,7 @@ test "without a scale, a line's volume is scooped" {
     1 cup (250 ml) cream
     1 whole pound cake
     """
-  expect scale(text, ["--serves", "16", spoons]) == 0
+  expect spoon(text, ["--serves", "16", spoons]) == 0
   expect Stdout.out == """
     Makes 16 servings (2 × the recipe)
 
@@ -464,7 +451,7 @@ test "without a scale, a line's volume is scooped" {
 
 test "the batch moves to suit the scale" {
   text = "serves 4\n400 g flour\n10 g yeast\n1 cup (240 g) water\n"
-  expect scale(text, ["--serves", "5", "--measures", "1 cup", "--scale", "5 g"]) == 0
+  expect spoon(text, ["--serves", "5", "--measures", "1 cup", "--scale", "5 g"]) == 0
   expect Stdout.out == """
     Makes 6 servings (1 1/2 × the recipe)
 
@@ -480,24 +467,24 @@ test "the batch moves to suit the scale" {
 
 test "a note and an own yield come from the amount of the kind that's used" {
   text = "serves 4\n1 cup (100 g) rice +-15%\n"
-  expect scale(text, ["--serves", "9", "--scale", "100 g", "--nearby", "0%"]) == 0
+  expect spoon(text, ["--serves", "9", "--scale", "100 g", "--nearby", "0%"]) == 0
   expect Stdout.out.contains("- rice: about 11.1% less") and Stdout.out.contains("at most 8 serv")
 }
 
 test "two volumes that disagree are bad input" {
   text = "serves 2\n1 cup (240 ml) water\n1 cup (100 ml) milk\n"
-  expect scale(text, ["--serves", "4", "--measures", "1 cup", "--scale", "1 g"]) == 2
+  expect spoon(text, ["--serves", "4", "--measures", "1 cup", "--scale", "1 g"]) == 2
   expect complained("line 3: the amount in parentheses is more than 15% away from the first")
 }
 
 test "a refusal gives the first of a line's two amounts" {
-  expect double("serves 2\n6 g (1 tsp) salt\n1 tsp (4 g) sugar\n", "1 cup") == 1
+  expect spoon("serves 2\n6 g (1 tsp) salt\n1 tsp (4 g) sugar\n", ["-s", "4", "-m", "1 cup"]) == 1
   expect complained("- salt: 12 g (5% allowed)\n- sugar: 2 tsp (5% allowed)\n")
 }
 
 test "a weight with no scale is refused, with both ways out" {
   text = "serves 4\n1 pound {each("", "(454 g) ")}ground beef\n2 cups (400 g) rice\n"
-  expect scale(text, ["--serves", "6", spoons]) == 1 and Stdout.out == ""
+  expect spoon(text, ["--serves", "6", spoons]) == 1 and Stdout.out == ""
   expect Stderr.bytes.utf8() == """
     spoon: no batch within 35% of 6 servings works.
     For 6 servings, these can't be measured closely enough:
@@ -510,14 +497,14 @@ test "a weight with no scale is refused, with both ways out" {
 
 test "a refusal doesn't advise a scale if there is one, or if the line has a volume" {
   (line, option) = each(("1 g salt", "--scale=5 g"), ("6 g (1 tsp) salt", "--measures=1 cup"))
-  expect scale("serves 2\n{line}\n", ["--serves", "2", option]) == 1
+  expect spoon("serves 2\n{line}\n", ["--serves", "2", option]) == 1
   expect complained("- salt") and not complained("--scale")
 }
 
 const shortbread: Str = embed "../recipes/shortbread.txt"
 
 test "README.md's shortbread is weighed and scooped as it shows" {
-  expect scale(shortbread, ["-s", "12", "-m", "1 cup, 1/4 tsp, 7.5 ml", "--scale", "5 g"]) == 0
+  expect spoon(shortbread, ["-s", "12", "-m", "1 cup, 1/4 tsp, 7.5 ml", "--scale", "5 g"]) == 0
   expect Stdout.out == """
     Shortbread
     Makes 12 servings (1 1/2 × the recipe)
@@ -537,7 +524,7 @@ test "README.md's shortbread is weighed and scooped as it shows" {
 const cookies: Str = embed "../recipes/cookies.txt"
 
 test "40 cookies are rounded down to 36 if fewer will do" {
-  expect scale(cookies, ["--serves", "40", spoons]) == 0
+  expect spoon(cookies, ["--serves", "40", spoons]) == 0
   expect Stdout.out == """
     Makes 36 servings (1 1/2 × the recipe)
 
@@ -555,7 +542,7 @@ test "40 cookies are rounded down to 36 if fewer will do" {
 }
 
 test "at least 40 cookies are rounded up to 48" {
-  expect scale(cookies, ["--serves", "40", spoons, "--at-least"]) == 0
+  expect spoon(cookies, ["--serves", "40", spoons, "--at-least"]) == 0
   expect Stdout.out == """
     Makes 48 servings (2 × the recipe)
 
@@ -572,7 +559,7 @@ test "at least 40 cookies are rounded up to 48" {
 }
 
 test "exactly the servings wanted is enough" {
-  expect scale(cookies, ["--serves", "48", spoons, "--at-least"]) == 0
+  expect spoon(cookies, ["--serves", "48", spoons, "--at-least"]) == 0
   expect Stdout.out == """
     Makes 48 servings (2 × the recipe)
 
@@ -590,7 +577,7 @@ test "exactly the servings wanted is enough" {
 const batter = "1 whole egg\n1 1/2 cups flour\n1 1/4 cups milk\n1 tbsp sugar\n"
 
 test "a batch that's enough may be as far above as --nearby allows by default" {
-  expect scale("serves 9\n{batter}", ["--serves", "20", spoons, "--at-least"]) == 0
+  expect spoon("serves 9\n{batter}", ["--serves", "20", spoons, "--at-least"]) == 0
   expect Stdout.out == """
     Makes 27 servings (3 × the recipe)
 
@@ -606,7 +593,7 @@ test "a batch that's enough may be as far above as --nearby allows by default" {
 }
 
 test "a wider --nearby lets a batch be further above" {
-  expect scale("serves 4\n{batter}", ["-s", "5", spoons, "--nearby", "60%", "--at-least"]) == 0
+  expect spoon("serves 4\n{batter}", ["-s", "5", spoons, "--nearby", "60%", "--at-least"]) == 0
   expect Stdout.out == """
     Makes 8 servings (2 × the recipe)
 
@@ -622,14 +609,14 @@ test "a wider --nearby lets a batch be further above" {
 }
 
 test "it exits with 1 if no nearby batch makes enough" {
-  expect scale("serves 4\n{batter}", ["-s", "5", spoons, "--nearby", "10%", "--at-least"]) == 1
+  expect spoon("serves 4\n{batter}", ["-s", "5", spoons, "--nearby", "10%", "--at-least"]) == 1
   expect complained("spoon: no batch within 10% of 5 servings makes enough.\n")
   expect complained("closely enough:\n- egg: 1 1/4 (5% allowed)\nLet")
 }
 
 test "a batch that's enough may be weighed" {
   text = "serves 8\n225 g butter\n1 cup (200 g) sugar\n4 whole eggs\n250 g flour\n"
-  expect scale(text, ["--serves", "11", spoons, "--scale", "5 g", "--at-least"]) == 0
+  expect spoon(text, ["--serves", "11", spoons, "--scale", "5 g", "--at-least"]) == 0
   expect Stdout.out == """
     Makes 12 servings (1 1/2 × the recipe)
 
@@ -647,7 +634,7 @@ test "a batch that's enough may be weighed" {
 
 test "an ingredient may be short in a batch that's enough" {
   text = "serves 4\n2 whole eggs\n1 cup milk\n1/4 cup butter +-15%\n"
-  expect scale(text, ["--serves", "6", "--measures", "1 cup, 1/2 cup, 1/3 cup", "--at-least"]) == 0
+  expect spoon(text, ["--serves", "6", "--measures", "1 cup, 1/2 cup, 1/3 cup", "--at-least"]) == 0
   expect Stdout.out == """
     Makes 6 servings (1 1/2 × the recipe)
 
@@ -663,18 +650,18 @@ test "an ingredient may be short in a batch that's enough" {
 
 test "a batch that really makes 8 is refused if at least 9 are wanted" {
   text = "serves 4\n1 cup rice +-15%\n1 cup beans +-15%\n"
-  expect scale(text, ["-s", "9", "-m", "1 cup", "--nearby", "0%", "--at-least"]) == 1
+  expect spoon(text, ["-s", "9", "-m", "1 cup", "--nearby", "0%", "--at-least"]) == 1
   expect complained("makes enough.\nFor 9 servings, every ingredient would be short.\nLet")
 }
 
 test "a fraction that may have lost its space is refused" {
-  expect scale("serves 4\n1 whole egg\n11/2 cups flour\n", ["--serves", "8", spoons]) == 2
+  expect spoon("serves 4\n1 whole egg\n11/2 cups flour\n", ["--serves", "8", spoons]) == 2
   expect complained("line 3: ") and complained("space")
 }
 
 test "a point that may mark thousands is refused" {
   amount = each("1.500 g", "12 cups (1.500 g)")
-  expect scale("serves 4\n{amount} flour\n", ["--serves", "8", "--scale", "1 g"]) == 2
+  expect spoon("serves 4\n{amount} flour\n", ["--serves", "8", "--scale", "1 g"]) == 2
   expect complained("line 2: ") and complained("thousands")
 }
 
@@ -688,7 +675,7 @@ test "amounts that only look like the doubtful ones are scaled" {
     0.625 ml almond extract
     """
   measures = "1 cup, 1/4 cup, 1 tbsp, 1/4 tsp"
-  expect scale(text, ["--serves", "8", "--measures", measures, "--scale", "1 g"]) == 0
+  expect spoon(text, ["--serves", "8", "--measures", measures, "--scale", "1 g"]) == 0
   expect Stdout.out == """
     Makes 8 servings (2 × the recipe)
 
@@ -706,7 +693,7 @@ test "amounts that only look like the doubtful ones are scaled" {
 test "no number is doubtful in an option, a tolerance, a size or the serves line" {
   text = "serves 11/2\n2.5 ml rum +-11/2%\n2.5 g 11/2-inch chillies\n"
   options: List<Str> = ["-s", "22/2", "-m", "1.250 ml, 21/2 tsp", "--scale", "1.250 g"]
-  expect scale(text, options + ["--stray", "11/2%", "--nearby", "11/2%"]) == 0
+  expect spoon(text, options + ["--stray", "11/2%", "--nearby", "11/2%"]) == 0
   expect Stdout.out == """
     Makes 11 servings (2 × the recipe)
 
@@ -720,7 +707,7 @@ test "no number is doubtful in an option, a tolerance, a size or the serves line
 
 test "a tolerance with a typeset minus counts" {
   text = "serves 4\n1 cup flour +/−1%\n1 whole egg\n"
-  expect scale(text, ["--serves", "4", "--measures", "250 ml"]) == 0
+  expect spoon(text, ["--serves", "4", "--measures", "250 ml"]) == 0
   expect Stdout.out == """
     Makes about 4.1 servings (exactly 4 38/303, or 1 19/606 × the recipe)
 
@@ -737,13 +724,13 @@ test "a tolerance with a typeset minus counts" {
 
 test "a tolerance in parentheses is refused, whichever its minus" {
   text = "serves 4\n1 cup flour (+/{each("-", "−")}1%)\n1 whole egg\n"
-  expect scale(text, ["--serves", "4", "--measures", "250 ml"]) == 2
+  expect spoon(text, ["--serves", "4", "--measures", "250 ml"]) == 2
   expect complained("line 2: expected a percentage below 100%")
 }
 
 test "a second --measures adds to the first" {
   text = "serves 4\n2 cups milk\n1 tsp salt\n"
-  expect scale(text, ["--serves", "4", "-m", "1 cup", "--measures", "1 tsp"]) == 0
+  expect spoon(text, ["--serves", "4", "-m", "1 cup", "--measures", "1 tsp"]) == 0
   expect Stdout.out == """
     Makes 4 servings (1 × the recipe)
 
@@ -758,7 +745,7 @@ test "a second --measures adds to the first" {
 test "any other option that's given twice keeps its last value" {
   first: List<Str> = ["-s", "2", "--scale", "1 oz", "--stray", "0%", "--nearby", "35%"]
   last: List<Str> = ["-s", "9", "--scale", "100 g", "--stray", "15%", "--nearby", "0%"]
-  expect scale("serves 4\n100 g rice\n", first + last) == 0
+  expect spoon("serves 4\n100 g rice\n", first + last) == 0
   expect Stdout.out == """
     Makes 9 servings (2 1/4 × the recipe)
 
@@ -781,7 +768,7 @@ table Owned | label: Str {
 test "every measure counts, in its order, however they're split among options" (
   lists: List<(Bool, List<Owned>)>,
 ) {
-  Env.arguments = ["custard", "--serves=7", "--scale=1 g"]
+  set_up(custard, ["--serves=7", "--scale=1 g"])
   var expected = List<Str>()
   for (is_short, owned) in lists {
     labels = owned.map(measure => measure.label)
@@ -795,12 +782,12 @@ test "every measure counts, in its order, however they're split among options" (
 
 test "a bad measure is refused, whichever --measures has it" {
   (first, last) = each(("5 g", "1 cup"), ("1 cup", "5 g"))
-  expect scale("serves 4\n1 cup milk\n", ["-s", "4", "-m", first, "-m", last]) == 2
+  expect spoon("serves 4\n1 cup milk\n", ["-s", "4", "-m", first, "-m", last]) == 2
   expect complained("--measures: \"5 g\" isn't a measure")
 }
 
 test "a yield that's hard to read is led by a rounded figure" {
-  expect scale("serves 4\n4 lb chicken\n", ["--serves", "8", "--scale", "1 g"]) == 0
+  expect spoon("serves 4\n4 lb chicken\n", ["--serves", "8", "--scale", "1 g"]) == 0
   expect Stdout.out == """
     Makes about 8 servings (exactly 8 1/2268, or 2 1/9072 × the recipe)
 
@@ -822,26 +809,26 @@ test "a rounded yield has one place, and the word after it goes by that figure" 
     ("0.05", "about 0.1 serving (exactly 1/20, or 1/20"),
     ("1/21", "under 0.1 serving (exactly 1/21, or 1/21"),
   )
-  expect scale("serves 1\n23100 g rice\n", ["--serves", wanted, "--scale", "1 g"]) == 0
+  expect spoon("serves 1\n23100 g rice\n", ["--serves", wanted, "--scale", "1 g"]) == 0
   expect Stdout.out.starts_with("Makes {made} × the recipe)\n")
 }
 
 test "a refusal lists the units if a good number has none after it" {
   line = each("8 fl oz milk", "2 heaped tbsp sugar")
-  expect scale("serves 4\n{line}\n", ["--serves", "8", spoons]) == 2
+  expect spoon("serves 4\n{line}\n", ["--serves", "8", spoons]) == 2
   expect complained("line 2: expected cups, tbsp")
 }
 
 test "a refusal blames the number if that's what's wrong" {
   amount = each("0 cups", "1-1/2 cups", "1 to 2 cups")
-  expect scale("serves 4\n{amount} milk\n", ["--serves", "8", spoons]) == 2
+  expect spoon("serves 4\n{amount} milk\n", ["--serves", "8", spoons]) == 2
   expect complained("line 2: expected an amount above 0")
 }
 
 test "a recipe may be pasted, with CR LF, capitals, long names and typeset fractions" {
   text = "Title: Tortilla soup\r\nServes: 2\r\n½ whole onion\r\n1½ Cups stock\r\n"
     + "1 Tablespoon plus 1 tsp. oil, ±0%\r\n1 whole L egg\r\n2 whole whole-wheat tortillas\r\n"
-  expect scale(text, ["-s", "4", spoons]) == 0
+  expect spoon(text, ["-s", "4", spoons]) == 0
   expect Stdout.out == """
     Tortilla soup
     Makes 4 servings (2 × the recipe)
@@ -859,7 +846,7 @@ test "a recipe may be pasted, with CR LF, capitals, long names and typeset fract
 
 test "one ingredient that's enough makes the batch enough" {
   text = "serves 4\n1 cup rice +-15%\n2 cups stock +-15%\n"
-  expect scale(text, ["-s", "9", "-m", "1 cup, 1 tbsp", "--nearby", "0%", "--at-least"]) == 0
+  expect spoon(text, ["-s", "9", "-m", "1 cup, 1 tbsp", "--nearby", "0%", "--at-least"]) == 0
   expect Stdout.out == """
     Makes 9 servings (2 1/4 × the recipe)
 
@@ -881,7 +868,7 @@ test "one exact scoop beats weighing that strays, and weighing wins a tie" {
     1/4 cup (50 g) sugar
     1 whole egg +-0%
     """
-  expect scale(text, ["--serves", "4", "--measures", "1 cup, 1/4 cup", "--scale", "5 g"]) == 0
+  expect spoon(text, ["--serves", "4", "--measures", "1 cup, 1/4 cup", "--scale", "5 g"]) == 0
   expect Stdout.out == """
     Makes 4 servings (1 × the recipe)
 
@@ -897,7 +884,7 @@ test "one exact scoop beats weighing that strays, and weighing wins a tie" {
 }
 
 test "a yield that's rounded to be read is no compromise" {
-  expect scale("serves 25\n2500 g rice\n", ["--serves", "1.04", "--scale", "1 g"]) == 0
+  expect spoon("serves 25\n2500 g rice\n", ["--serves", "1.04", "--scale", "1 g"]) == 0
   expect Stdout.out == """
     Makes about 1 serving (exactly 1 1/25, or 26/625 × the recipe)
 
@@ -910,7 +897,7 @@ test "a yield that's rounded to be read is no compromise" {
 
 test "a second --serves or --scale replaces the first" {
   options: List<Str> = ["--serves", "2", "--scale", "1 oz", "--serves", "6", "--scale", "5 g"]
-  expect scale("serves 4\n200 g rice\n", options) == 0
+  expect spoon("serves 4\n200 g rice\n", options) == 0
   expect Stdout.out == """
     Makes 6 servings (1 1/2 × the recipe)
 
@@ -923,11 +910,11 @@ test "a second --serves or --scale replaces the first" {
 
 test "a weight that's added to a volume is bad input" {
   text = "serves 4\n1 whole egg\n1 cup + 50 g flour\n"
-  expect scale(text, ["--serves", "8", "--measures", "1 cup", "--scale", "1 g"]) == 2
+  expect spoon(text, ["--serves", "8", "--measures", "1 cup", "--scale", "1 g"]) == 2
   expect complained("line 3: a weight and a volume can't be added together")
 }
 
 test "a percentage at the end of a line needs its +-" {
-  expect scale("serves 4\n1 cup flour 2%\n", ["--serves", "8", "--measures", "1 cup"]) == 2
+  expect spoon("serves 4\n1 cup flour 2%\n", ["--serves", "8", "--measures", "1 cup"]) == 2
   expect complained("line 2: a percentage at the end needs +- before it")
 }
