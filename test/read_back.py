@@ -7,6 +7,7 @@ import re
 import subprocess
 from concurrent.futures import ThreadPoolExecutor
 from fractions import Fraction
+from typing import NamedTuple
 
 TEASPOONS = {"cup": 48, "cups": 48, "tbsp": 3, "tsp": 1, "ml": Fraction(1, 5), "l": 200}
 GRAMS = {"g": 1, "kg": 1000, "oz": Fraction("28.35"), "lb": 16 * Fraction("28.35")}
@@ -15,6 +16,32 @@ COUNTS = ["1/2", "2/3", "3/4", "1", "1.2", "1 1/2", "2", "3", "7"]
 METRIC_MEASURES = ["1/2 l", "250 ml", "100 ml", "15 ml", "2 1/2 ml"]
 SCALES = [None, "1 g", "5 g", "2.50 g", "100 g", "0.1 oz", "0.125 oz", "1 oz"]
 DEFAULT_NEARBY = 35
+
+
+class Request(NamedTuple):
+    """What the program is asked. Each ingredient is its name, its amounts and its tolerance."""
+
+    ingredients: list[tuple[str, str, int]]
+    serves: int
+    wanted: int
+    owned: list[str]
+    step: str | None
+    nearby: int
+    at_least: bool
+
+    def recipe(self):
+        lines = [f"{amounts} {name} +-{stray}%\n" for name, amounts, stray in self.ingredients]
+        return f"serves {self.serves}\n" + "".join(lines)
+
+    def options(self):
+        options = ["-s", str(self.wanted), "-m", ", ".join(self.owned)]
+        if self.step:
+            options += ["--scale", self.step]
+        if self.nearby != DEFAULT_NEARBY:
+            options += ["--nearby", f"{self.nearby}%"]
+        if self.at_least:
+            options += ["--at-least"]
+        return options
 
 
 def number(text):
@@ -69,41 +96,43 @@ def check_real_yield(ending, made, own_yields):
 def read_yield(heading):
     """Returns the exact yield and its ratio to the recipe's, and checks the figure that leads."""
     line = r"Makes (.+) (servings?) \((?:exactly (.+), or )?(.+) × the recipe\)"
-    figure, noun, exact, scale = re.fullmatch(line, heading).groups()
+    figure, noun, exact, ratio = re.fullmatch(line, heading).groups()
     made = shown = number(exact or figure)
     assert (exact is not None) == (made.denominator > 10)
     if exact:
         shown = Fraction(math.floor(10 * made + Fraction(1, 2)), 10)
         assert figure == (f"about {float(shown):g}" if shown else "under 0.1")
     assert noun == ("servings" if shown > 1 else "serving")
-    return made, number(scale)
+    return made, number(ratio)
 
 
-def check_output(output, ingredients, serves, wanted, owned, step, nearby, at_least):
+def check_output(output, request):
+    wanted, nearby, step = request.wanted, request.nearby, request.step
     heading, table, ending = output.split("\n\n")
     notes = {re.match(r"- (The yield|\w+)", line)[1]: line for line in ending.splitlines()[1:]}
     assert ending.startswith("Compromises:" if notes else "No compromises.")
 
-    made, scale = read_yield(heading)
-    assert scale == made / serves and abs(made - wanted) <= wanted * Fraction(nearby, 100)
+    made, ratio = read_yield(heading)
+    assert ratio == made / request.serves
+    assert abs(made - wanted) <= wanted * Fraction(nearby, 100)
     check_note(notes.get("The yield"), made, wanted)
     assert made == wanted or f"than the {wanted} serving" in notes["The yield"]
 
     shares = []
-    for (name, amounts, stray), row in zip(ingredients, table.splitlines(), strict=True):
+    for (name, amounts, stray), row in zip(request.ingredients, table.splitlines(), strict=True):
         cells = re.split(r"  +", row)
         assert cells[0] == name
         written = quantities(amounts)
         if "whole" in written:
-            amount, ideal = int(cells[1]), written["whole"] * scale
+            amount, ideal = int(cells[1]), written["whole"] * ratio
         elif cells[2] == "= on the scale":
-            amount, ideal = weight(cells[1]), written["weight"] * scale
+            amount, ideal = weight(cells[1]), written["weight"] * ratio
             assert re.fullmatch(rf"(0|[1-9]\d*)(\.\d*[1-9])? {step.split()[1]}", cells[1])
             assert amount > 0 and amount % weight(step) == 0
         else:
-            amount, ideal = volume(cells[1]), written["volume"] * scale
+            amount, ideal = volume(cells[1]), written["volume"] * ratio
             scoops = [scoop.split(" × ") for scoop in cells[2].removeprefix("= ").split(", ")]
-            assert all(measure in owned for _, measure in scoops)
+            assert all(measure in request.owned for _, measure in scoops)
             assert sum(int(times) * volume(measure) for times, measure in scoops) == amount
             is_metric = all(measure in METRIC_MEASURES for _, measure in scoops)
             assert bool(re.fullmatch(r"[\d /]+ ml", cells[1])) == is_metric
@@ -115,7 +144,7 @@ def check_output(output, ingredients, serves, wanted, owned, step, nearby, at_le
     assert max(shares) >= 1 or made == wanted * Fraction(100 - nearby, 100)
     assert min(shares) <= 1 or made == wanted * Fraction(100 + nearby, 100)
     check_real_yield(ending, made, [made * share for share in shares])
-    if at_least:
+    if request.at_least:
         assert made >= wanted and made * max(shares) >= wanted and "at most" not in ending
 
 
@@ -129,25 +158,27 @@ def can_make(ideal, stray, sizes):
     return max(reached) >= low
 
 
-def can_measure(kind, ideal, stray, owned, step):
+def can_measure(kind, ideal, stray, request):
+    step = request.step
     if kind == "weight":
         slack = ideal * Fraction(stray, 100)
         return step is not None and (ideal + slack) // weight(step) * weight(step) >= ideal - slack
-    return can_make(ideal, stray, [1] if kind == "whole" else map(volume, owned))
+    return can_make(ideal, stray, [1] if kind == "whole" else map(volume, request.owned))
 
 
-def check_refusal(message, ingredients, serves, wanted, owned, step, nearby, at_least):
+def check_refusal(message, request):
+    wanted, nearby = request.wanted, request.nearby
     heading, reason, *listed, advice = message.replace("\nA weight", " A weight").splitlines()
-    goal = "makes enough" if at_least else "works"
+    goal = "makes enough" if request.at_least else "works"
     assert re.fullmatch(rf"spoon: no batch within {nearby}% of {wanted} servings? {goal}\.", heading)
 
-    stuck = []
-    for name, amounts, stray in ingredients:
-        ideals = {kind: size * wanted / serves for kind, size in quantities(amounts).items()}
-        if not any(can_measure(kind, ideal, stray, owned, step) for kind, ideal in ideals.items()):
+    stuck, ratio = [], Fraction(wanted, request.serves)
+    for name, amounts, stray in request.ingredients:
+        ideals = {kind: size * ratio for kind, size in quantities(amounts).items()}
+        if not any(can_measure(kind, ideal, stray, request) for kind, ideal in ideals.items()):
             stuck.append((name, amounts.split(" (")[0].split()[-1], ideals, stray))
 
-    assert stuck or at_least
+    assert stuck or request.at_least
     assert reason.endswith("closely enough:" if stuck else "every ingredient would be short.")
     for (name, unit, ideals, stray), line in zip(stuck, listed, strict=True):
         told = re.fullmatch(rf"- {name}: (.+) \({stray}% allowed\)", line)[1]
@@ -155,7 +186,8 @@ def check_refusal(message, ingredients, serves, wanted, owned, step, nearby, at_
         assert {"whole": number, "volume": volume, "weight": weight}[kind](told) == ideal
         assert unit not in ["ml", "l", *GRAMS] or re.fullmatch(rf"[\d /]+ {unit}", told)
 
-    needs_scale = step is None and any(list(ideals) == ["weight"] for _, _, ideals, _ in stuck)
+    has_only_a_weight = any(list(ideals) == ["weight"] for _, _, ideals, _ in stuck)
+    needs_scale = request.step is None and has_only_a_weight
     assert ("--scale" in advice) == ("parentheses" in advice) == needs_scale
 
 
@@ -173,8 +205,8 @@ def draw_any_amounts(rng):
     return rng.choice([f"{rng.choice(COUNTS)} whole", scooped, weighed, *both])
 
 
-def try_recipe(rng, nearby, has_all_units, at_least):
-    """Returns the batch that the program printed, or "" if it found none."""
+def draw_request(seed, nearby_choices, has_all_units, at_least):
+    rng = random.Random(seed)
     serves, wanted = rng.randint(1, 12), rng.randint(1, 40)
     measures = MEASURES + METRIC_MEASURES if has_all_units else MEASURES
     owned = rng.sample(measures, rng.randint(2, len(MEASURES)))
@@ -183,57 +215,82 @@ def try_recipe(rng, nearby, has_all_units, at_least):
         (f"item{at}", draw_amounts(rng), rng.choice([0, 2, 5, 10, 25, 60]))
         for at in range(rng.randint(1, 6))
     ]
-    recipe = f"serves {serves}\n" + "".join(
-        f"{amounts} {name} +-{stray}%\n" for name, amounts, stray in ingredients
-    )
-    command = [os.environ["PROGRAM"], "-s", str(wanted), "-m", ", ".join(owned)]
     step = rng.choice(SCALES) if has_all_units else None
-    if step:
-        command += ["--scale", step]
-    if nearby != DEFAULT_NEARBY:
-        command += ["--nearby", f"{nearby}%"]
-    if at_least:
-        command += ["--at-least"]
-    run = subprocess.run(command, input=recipe, capture_output=True, encoding="utf-8")
+    nearby = nearby_choices[seed % len(nearby_choices)]
+    return Request(ingredients, serves, wanted, owned, step, nearby, at_least)
+
+
+def draw_requests(seeds, nearby_choices, has_all_units=False, at_least=False):
+    return [draw_request(seed, nearby_choices, has_all_units, at_least) for seed in seeds]
+
+
+def try_request(request):
+    """Returns the batch that the program printed, or "" if it found none."""
+    command = [os.environ["PROGRAM"], *request.options()]
+    run = subprocess.run(command, input=request.recipe(), capture_output=True, encoding="utf-8")
     try:
         if run.returncode == 1:
             assert run.stdout == "" and "no batch" in run.stderr
-            check_refusal(run.stderr, ingredients, serves, wanted, owned, step, nearby, at_least)
+            check_refusal(run.stderr, request)
             return ""
         assert run.returncode == 0
-        check_output(run.stdout, ingredients, serves, wanted, owned, step, nearby, at_least)
+        check_output(run.stdout, request)
         return run.stdout
     except Exception:
-        print(command, recipe, run.stdout, run.stderr, sep="\n")
+        print(command, request.recipe(), run.stdout, run.stderr, sep="\n")
         raise
 
 
-def try_recipes(seeds, nearby_choices, has_all_units=False, at_least=False):
-    def try_seed(seed):
-        nearby = nearby_choices[seed % len(nearby_choices)]
-        return try_recipe(random.Random(seed), nearby, has_all_units, at_least)
+class Trial(NamedTuple):
+    """Some requests, and how varied their answers have to be for the checks to show much."""
 
+    name: str
+    requests: list[Request]
+    fewest_refused: int = 0
+    most_refused: float = math.inf
+    fewest_saying: dict[str, int] = {}  # How many batches have to hold each of these texts.
+
+
+TRIALS = [
+    Trial(
+        "cups and spoons",
+        draw_requests(range(200), [DEFAULT_NEARBY]),
+        fewest_refused=20,
+        most_refused=100,
+    ),
+    # Every ingredient often strays the same way here.
+    Trial(
+        "little room for the yield to move",
+        draw_requests(range(200, 500), [0, 1, 5]),
+        fewest_saying={"at most": 10, "at least": 10},
+    ),
+    Trial(
+        "weights and metric measures",
+        draw_requests(range(500, 700), [0, DEFAULT_NEARBY], has_all_units=True),
+        fewest_refused=20,
+        fewest_saying={"g  ": 5, "oz  ": 5, "ml  ": 5, "really makes": 5, "Makes about": 5},
+    ),
+    # These seeds are used above too, so they include requests that were told "at most".
+    Trial(
+        "--at-least",
+        draw_requests(range(200, 500), [0, 1, 5], at_least=True)
+        + draw_requests(range(500, 600), [0, DEFAULT_NEARBY], has_all_units=True, at_least=True),
+        fewest_refused=50,
+        most_refused=300,
+    ),
+]
+
+
+def run_trial(trial):
     with ThreadPoolExecutor(4) as pool:
-        return list(pool.map(try_seed, seeds))
+        batches = list(pool.map(try_request, trial.requests))
+
+    refused = batches.count("")
+    assert trial.fewest_refused <= refused <= trial.most_refused, f"{trial.name}: {refused} refused"
+    for text, fewest in trial.fewest_saying.items():
+        count = sum(text in batch for batch in batches)
+        assert count >= fewest, f"{trial.name}: only {count} batches said {text!r}"
 
 
-found = sum(batch != "" for batch in try_recipes(range(200), [DEFAULT_NEARBY]))
-assert found >= 100, f"only {found} recipes had a batch, which is too few to show much"
-assert found <= 180, f"only {200 - found} recipes were refused, which is too few to show much"
-
-# Where the yield has little room to move, every ingredient often strays the same way.
-batches = try_recipes(range(200, 500), [0, 1, 5])
-for words in ["at most", "at least"]:
-    count = sum(words in batch for batch in batches)
-    assert count >= 10, f"only {count} batches said {words}, which is too few to show much"
-
-batches = try_recipes(range(500, 700), [0, DEFAULT_NEARBY], has_all_units=True)
-assert batches.count("") >= 20, "too few recipes with weights were refused to show much"
-for words in ["g  ", "oz  ", "ml  ", "really makes", "Makes about"]:
-    count = sum(words in batch for batch in batches)
-    assert count >= 5, f"only {count} batches said {words}, which is too few to show much"
-
-# These requests include some above that were told "at most".
-batches = try_recipes(range(200, 500), [0, 1, 5], at_least=True)
-batches += try_recipes(range(500, 600), [0, DEFAULT_NEARBY], has_all_units=True, at_least=True)
-assert 50 <= batches.count("") <= 300, "too few were refused, or too few weren't, to show much"
+for each in TRIALS:
+    run_trial(each)
