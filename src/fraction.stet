@@ -12,6 +12,19 @@ pub spec fn Fraction.top(self) -> Int { @numerator.value() }
 
 pub spec fn Fraction.bottom(self) -> Int { @denominator.value() }
 
+// Claims compare fractions by these three, and code by `is_below` and `equals`.
+pub spec fn is_less(a: Fraction, b: Fraction) -> Bool {
+  a.top() * b.bottom() < b.top() * a.bottom()
+}
+
+pub spec fn is_at_most(a: Fraction, b: Fraction) -> Bool {
+  a.top() * b.bottom() <= b.top() * a.bottom()
+}
+
+pub spec fn differ(a: Fraction, b: Fraction) -> Bool {
+  a.top() * b.bottom() != b.top() * a.bottom()
+}
+
 pub fn Fraction.new(numerator: u64, denominator: u64 = 1) -> Fraction {
   require denominator > 0
   claim result.top() == numerator and result.bottom() == denominator
@@ -113,10 +126,6 @@ pub fn extremes(numbers: [Fraction]) -> (Fraction, Fraction)? {
   }
 
   (least, most)
-}
-
-pub spec fn is_at_most(a: Fraction, b: Fraction) -> Bool {
-  a.top() * b.bottom() <= b.top() * a.bottom()
 }
 
 // `Nat.gcd` isn't proved, and a wrong divisor here would change a printed amount.

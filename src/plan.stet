@@ -2,7 +2,7 @@
 // so its answer is checked here, and the claims say that no Plan can skip the check.
 import big { Nat }
 import ./amounts { Quantity }
-import ./fraction { Fraction, Positive }
+import ./fraction { Fraction, Positive, is_less }
 import ./kitchen { Measure, Scale, Scoop, add_up_to }
 import ./recipe { Ingredient, Recipe }
 import ./units { Kind }
@@ -103,8 +103,6 @@ proof fn not_short_is_enough(line: Line, request: Request, servings: Positive) {
     is_enough(line, request)
   }
 }
-
-spec fn is_less(a: Fraction, b: Fraction) -> Bool { a.top() * b.bottom() < b.top() * a.bottom() }
 
 // Says that the servings are just as far from those wanted as they may be.
 spec fn is_at_edge(servings: Fraction, request: Request) -> Bool {

@@ -3,7 +3,7 @@ import big { Nat }
 import printf
 import unicode
 import ./amounts { Quantity }
-import ./fraction { Fraction, Positive }
+import ./fraction { Fraction, Positive, differ }
 import ./kitchen { Measure, Scale, Scoop, add_up_to }
 import ./numerals
 import ./plan { Line, Plan, is_measurable }
@@ -341,8 +341,6 @@ fn own_yield(plan: Plan, line: Line) -> Fraction {
 
   line.amount.times(plan.request.recipe.serves).over(line.written.amount)
 }
-
-spec fn differ(a: Fraction, b: Fraction) -> Bool { a.top() * b.bottom() != b.top() * a.bottom() }
 
 fn note(plan: Plan, compromise: Compromise) -> Text {
   claim match compromise {
