@@ -236,7 +236,7 @@ pub fn checked_line(
     }
   }
 
-  ideal = written.amount.times(servings).over(request.recipe.serves)
+  ideal = request.recipe.ideal_amount(written, servings)
   if not allows(ingredient.stray, amount, ideal) { fail Flaw.out_of_range }
   Line { ingredient, written, portion, amount, ideal }
 }

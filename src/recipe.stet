@@ -1,7 +1,7 @@
 // A recipe, and the text that it's read from.
 import unicode
-import ./amounts { Quantities }
-import ./fraction { Positive }
+import ./amounts { Quantities, Quantity }
+import ./fraction { Fraction, Positive }
 import ./mistakes { Mistake }
 import ./names { Name }
 import ./numerals
@@ -11,6 +11,11 @@ import ./tolerance { Tolerance }
 pub data Ingredient { name: Name, quantities: Quantities, stray: Tolerance }
 
 pub data Recipe { title: Text?, serves: Positive, ingredients: List<Ingredient> }
+
+// Returns what exact scaling makes of one of the recipe's quantities, for these servings.
+pub fn Recipe.ideal_amount(self, quantity: Quantity, servings: Positive) -> Fraction {
+  quantity.amount.times(servings).over(@serves)
+}
 
 pub type RecipeError = bad_line(number: Int, mistake: Mistake) | no_serves | no_ingredients
 

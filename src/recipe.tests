@@ -1,4 +1,3 @@
-import ./fraction { Fraction }
 import ./units { Unit }
 
 fn read(text: Str) -> Recipe { parse(text, Fraction(1, 20)) }

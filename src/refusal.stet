@@ -89,7 +89,7 @@ fn has_plain_way(ingredient: Ingredient, request: Request) -> Bool {
 fn is_in_reach(quantity: Quantity, stray: Tolerance, request: Request) -> Bool {
   claim result == not is_out_of_reach(quantity, stray, request)
 
-  ideal = quantity.amount.times(request.wanted).over(request.recipe.serves)
+  ideal = request.recipe.ideal_amount(quantity, request.wanted)
   match quantity.kind {
     :whole => allows_a_whole_number(stray, ideal)
     :volume => {

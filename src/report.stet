@@ -40,25 +40,25 @@ pub fn describe_plan(plan: Plan) -> Text {
 fn describe_yield(plan: Plan) -> Text {
   // It gives the servings that the amounts were worked out for, and their ratio to the recipe's.
   // Unless they're easy to read, it leads with them rounded.
-  claim any made: Text, scale: Text {
-    says_number(scale, plan.servings.over(plan.request.recipe.serves))
-      and ((result == "Makes " + made + " (" + scale + " × the recipe)"
+  claim any made: Text, ratio: Text {
+    says_number(ratio, plan.servings.over(plan.request.recipe.serves))
+      and ((result == "Makes " + made + " (" + ratio + " × the recipe)"
           and says_servings(made, plan.servings)
           and is_easy_to_read(plan.servings))
         or any exact: Text {
-          result == "Makes " + made + " (exactly " + exact + ", or " + scale + " × the recipe)"
+          result == "Makes " + made + " (exactly " + exact + ", or " + ratio + " × the recipe)"
             and says_rounded_servings(made, plan.servings)
             and says_number(exact, plan.servings)
         })
   }
 
-  scale = numerals.mixed(plan.servings.over(plan.request.recipe.serves))
+  ratio = numerals.mixed(plan.servings.over(plan.request.recipe.serves))
   if plan.servings.in_lowest_terms().denominator.compare(Nat.from_u64(10)) <= 0 {
-    return "Makes {describe_servings(plan.servings)} ({scale} × the recipe)"
+    return "Makes {describe_servings(plan.servings)} ({ratio} × the recipe)"
   }
 
   exact = numerals.mixed(plan.servings)
-  "Makes {describe_rounded_servings(plan.servings)} (exactly {exact}, or {scale} × the recipe)"
+  "Makes {describe_rounded_servings(plan.servings)} (exactly {exact}, or {ratio} × the recipe)"
 }
 
 // Says that the number can be written with a denominator of 10 or less.
@@ -388,7 +388,7 @@ pub fn describe_refusal(refused: Refusal) -> Text {
 
   for ingredient in stuck {
     first = ingredient.quantities[0]
-    ideal = first.amount.times(request.wanted).over(request.recipe.serves)
+    ideal = request.recipe.ideal_amount(first, request.wanted)
     name = printf.replace_control_chars(ingredient.name)
     allowed = tolerance.percent(ingredient.stray)
     text.add("- {name}: {describe_as_written(first, ideal)} ({allowed} allowed)\n")
