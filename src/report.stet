@@ -3,6 +3,7 @@ import big { Nat }
 import printf
 import unicode
 import ./amounts { Quantity }
+import ./compromises { Compromise, is_all_over, is_all_short, makes_at_least, makes_at_most }
 import ./fraction { Fraction, Positive, differ }
 import ./kitchen { Measure, Scale, Scoop, add_up_to }
 import ./numerals
@@ -221,7 +222,7 @@ fn describe_compromises(plan: Plan) -> Text {
   // Settling this before any text is built saves the prover a long search.
   prove if plan.request.at_least { not is_all_short(plan) }
 
-  listed = compromises(plan)
+  listed = compromises.find(plan)
   if listed.is_empty() { return "No compromises.\n" }
 
   notes = listed.map(compromise => "- {note(plan, compromise)}\n")
@@ -236,110 +237,6 @@ fn describe_compromises(plan: Plan) -> Text {
   }
 
   text
-}
-
-// It's below 0 if the line's amount is short of what the recipe calls for at these servings, above
-// 0 if it's over, and 0 if it's exact.
-spec fn surplus(plan: Plan, line: Line, servings: Fraction) -> Int {
-  written = line.written.amount
-  serves = plan.request.recipe.serves
-  line.amount.top() * serves.top() * written.bottom() * servings.bottom()
-    - line.amount.bottom() * serves.bottom() * written.top() * servings.top()
-}
-
-spec fn is_all_short(plan: Plan) -> Bool {
-  plan.lines.size > 0 and every line in plan.lines { surplus(plan, line, plan.servings) < 0 }
-}
-
-spec fn is_all_over(plan: Plan) -> Bool {
-  plan.lines.size > 0 and every line in plan.lines { surplus(plan, line, plan.servings) > 0 }
-}
-
-// Says that some ingredient is exact for these servings, and that none would make more.
-spec fn makes_at_most(plan: Plan, servings: Fraction) -> Bool {
-  (any line in plan.lines { surplus(plan, line, servings) == 0 })
-    and every line in plan.lines { surplus(plan, line, servings) <= 0 }
-}
-
-// Says that some ingredient is exact for these servings, and that none would make less.
-spec fn makes_at_least(plan: Plan, servings: Fraction) -> Bool {
-  (any line in plan.lines { surplus(plan, line, servings) == 0 })
-    and every line in plan.lines { surplus(plan, line, servings) >= 0 }
-}
-
-type Compromise =
-  | servings
-  | amount(line_at: Size)
-  | all_short(at_most: Fraction)
-  | all_over(at_least: Fraction)
-
-fn compromises(plan: Plan) -> List<Compromise> {
-  // Everything that differs from what was asked for is listed, and nothing else is.
-  claim result.has(:servings) == differ(plan.servings, plan.request.wanted)
-  claim every at, line in plan.lines { result.has(:amount(at)) == differ(line.amount, line.ideal) }
-  claim every each in result {
-    if each is :amount(at) { at < plan.lines.size }
-  }
-
-  claim result.is_empty()
-    == (not differ(plan.servings, plan.request.wanted)
-      and every line in plan.lines { not differ(line.amount, line.ideal) })
-
-  // The real yield comes last, and only once.
-  claim if is_all_short(plan) { result.last() is some(:all_short(_)) }
-  claim if is_all_over(plan) { result.last() is some(:all_over(_)) }
-  claim every at, each in result {
-    match each {
-      :all_short(most) => at == result.size - 1 and is_all_short(plan) and makes_at_most(plan, most)
-      :all_over(least) =>
-        at == result.size - 1 and is_all_over(plan) and makes_at_least(plan, least)
-      else => true
-    }
-  }
-
-  var found = List<Compromise>()
-  if not plan.servings.equals(plan.request.wanted) { found.push(:servings) }
-  for at, line in plan.lines {
-    // These say which lines are listed so far, which saves the prover a long search.
-    invariant found.has(:servings) == differ(plan.servings, plan.request.wanted)
-    invariant every each in found {
-      if each is :amount(done) { done < at }
-    }
-
-    invariant every done, earlier in plan.lines[..at] {
-      found.has(:amount(done)) == differ(earlier.amount, earlier.ideal)
-    }
-
-    if not line.amount.equals(line.ideal) { found.push(:amount(at)) }
-  }
-
-  if real_yield(plan) is some(bound) { found.push(bound) }
-  found
-}
-
-// Returns none unless every ingredient strays the same way.
-fn real_yield(plan: Plan) -> Compromise? {
-  claim match result {
-    some(:all_short(most)) => is_all_short(plan) and makes_at_most(plan, most)
-    some(:all_over(least)) => is_all_over(plan) and makes_at_least(plan, least)
-    some(_) => false
-    none => not is_all_short(plan) and not is_all_over(plan)
-  }
-
-  (least, most) = try fraction.extremes(plan.lines.map(line => own_yield(plan, line)))
-  if most.is_below(plan.servings) { return :all_short(most) }
-  if plan.servings.is_below(least) { return :all_over(least) }
-  none
-}
-
-// Returns the servings for which the line's amount would be exact.
-fn own_yield(plan: Plan, line: Line) -> Fraction {
-  claim every servings: Fraction {
-    surplus(plan, line, servings)
-      == result.top() * servings.bottom() - servings.top() * result.bottom()
-  }
-
-  line.amount.times(plan.request.recipe.serves).over(line.written.amount)
 }
 
 fn note(plan: Plan, compromise: Compromise) -> Text {
