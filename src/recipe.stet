@@ -14,6 +14,9 @@ pub data Recipe { title: Text?, serves: Positive, ingredients: List<Ingredient> 
 
 // Returns what exact scaling makes of one of the recipe's quantities, for these servings.
 pub fn Recipe.ideal_amount(self, quantity: Quantity, servings: Positive) -> Fraction {
+  claim result.top() == quantity.amount.top() * servings.top() * @serves.bottom()
+  claim result.bottom() == quantity.amount.bottom() * servings.bottom() * @serves.top()
+
   quantity.amount.times(servings).over(@serves)
 }
 
