@@ -15,8 +15,8 @@ def stretch(actual, ideal):
     return max(actual / ideal, ideal / actual)
 
 
-class Way(NamedTuple):
-    """One way to measure an amount. Handier ways sort first."""
+class Measurement(NamedTuple):
+    """An amount, and how a tool makes it. Handier ones sort first."""
 
     effort: Fraction
     stretch: Fraction
@@ -32,8 +32,8 @@ class Base(NamedTuple):
     counts: tuple[int, ...]
 
 
-class Scooper:
-    """Measures amounts up to `ceiling` with measures of the given sizes.
+class Tool:
+    """Makes amounts up to `ceiling` out of measures of the given sizes, as a set of cups does.
 
     Inside, amounts are counted in ticks, the largest amount that divides every measure. Only the
     bases are listed, and only as far as they're asked for, since measures with long decimals have
@@ -77,8 +77,8 @@ class Scooper:
                     ))
 
     def handiest(self, ideal, stray, least):
-        """Returns the Way of least effort that's within `stray` of `ideal`, or None. It's no less
-        than `least`, which mustn't be above `ideal`."""
+        """Returns the Measurement of least effort that's within `stray` of `ideal`, or None. It's
+        no less than `least`, which mustn't be above `ideal`."""
         target = ideal / self.tick
         low, high = whole_range(target, stray)
         if least:
@@ -88,7 +88,7 @@ class Scooper:
 
         best, below = None, math.floor(target)
         for base in self.bases:
-            # No way that starts from this base, or from a later one, takes less effort than this.
+            # Nothing that starts from this base, or from a later one, takes less effort than this.
             if best and (base.waste + target) / self.largest > best.effort:
                 break
 
@@ -100,8 +100,8 @@ class Scooper:
                     counts = with_more(base.counts, self.sizes.index(self.largest), top_up)
                     strayed = stretch(amount, target)
                     effort = self.count_scoops(counts) * strayed**AMOUNT_POWER
-                    way = Way(effort, strayed, amount * self.tick, counts)
-                    best = min(best, way) if best else way
+                    found = Measurement(effort, strayed, amount * self.tick, counts)
+                    best = min(best, found) if best else found
         return best
 
     def count_scoops(self, counts):
@@ -127,7 +127,14 @@ class Scooper:
         )
 
 
-class Weigher(Scooper):
+class Hand(Tool):
+    """Whole things are counted out as if by a measure that holds one of them."""
+
+    def __init__(self, ceiling):
+        super().__init__([Fraction(1)], ceiling)
+
+
+class Scale(Tool):
     """A scale makes the same amounts as one measure that holds a step, but each in one scoop."""
 
     def __init__(self, step, ceiling):

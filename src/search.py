@@ -4,7 +4,7 @@ from fractions import Fraction
 from typing import NamedTuple
 
 import stet
-from scooping import Scooper, Way, Weigher, stretch
+from scooping import Hand, Measurement, Scale, Tool, stretch
 
 # A batch's effort is that of its ingredients, times its yield's stretch to this power. So missing
 # the servings wanted by 10% has to save about a quarter of the scoops. It's above 1, or a smaller
@@ -25,91 +25,92 @@ def clamp(number, low, high):
     return max(low, min(number, high))
 
 
-class Method(NamedTuple):
-    """One of an ingredient's quantities, and the means to count, scoop or weigh it."""
+class Quantity(NamedTuple):
+    """One of an ingredient's quantities, and the tool to count, scoop or weigh it."""
 
     kind: stet.Kind
     per_serving: Fraction
     stray: Fraction
-    scooper: Scooper
+    tool: Tool
 
     def handiest(self, servings, fewest):
         least = self.per_serving * fewest if fewest else 0
-        return self.scooper.handiest(self.per_serving * servings, self.stray, least)
+        return self.tool.handiest(self.per_serving * servings, self.stray, least)
 
     def fits(self, servings):
-        return self.scooper.can_measure(self.per_serving * servings, self.stray)
+        return self.tool.can_measure(self.per_serving * servings, self.stray)
 
     def next_above(self, servings):
         """Given servings that don't fit, returns the fewest above them that do."""
-        amount = self.scooper.round_up(self.per_serving * servings * (1 - self.stray))
+        amount = self.tool.round_up(self.per_serving * servings * (1 - self.stray))
         return amount / (self.per_serving * (1 + self.stray))
 
     def next_below(self, servings):
         """Given servings that don't fit, returns the most below them that do, or 0."""
-        amount = self.scooper.round_down(self.per_serving * servings * (1 + self.stray))
+        amount = self.tool.round_down(self.per_serving * servings * (1 + self.stray))
         return amount / (self.per_serving * (1 - self.stray))
 
     def next_enough(self, wanted):
         """Given that no amount in range is enough for `wanted`, returns the fewest servings for
         which one is."""
-        amount = self.scooper.round_up(self.per_serving * wanted)
+        amount = self.tool.round_up(self.per_serving * wanted)
         return amount / (self.per_serving * (1 + self.stray))
 
 
-class Choice(NamedTuple):
+class Portion(NamedTuple):
     """How an ingredient is measured in a batch."""
 
-    method: Method
-    way: Way
+    quantity: Quantity
+    measurement: Measurement
 
     def own_yield(self):
-        return self.way.amount / self.method.per_serving
+        return self.measurement.amount / self.quantity.per_serving
 
     def charge(self):
-        return self.way.effort + (COMPROMISE_COST if self.way.stretch > 1 else 0)
+        return self.measurement.effort + (COMPROMISE_COST if self.measurement.stretch > 1 else 0)
 
 
 class Need(NamedTuple):
-    """An ingredient, as the methods that the cook has for it. Weighing comes first, to win ties."""
+    """An ingredient, as those of its quantities that the cook has a tool for. A weight comes first,
+    so that weighing wins a tie."""
 
-    methods: list[Method]
+    quantities: list[Quantity]
 
     def handiest(self, servings, fewest=0):
         """Leaves out any amount that's too little for `fewest` servings."""
         best = None
-        for method in self.methods:
-            way = method.handiest(servings, fewest)
-            if way and (best is None or way.effort < best.way.effort):
-                best = Choice(method, way)
+        for quantity in self.quantities:
+            measurement = quantity.handiest(servings, fewest)
+            if measurement and (best is None or measurement.effort < best.measurement.effort):
+                best = Portion(quantity, measurement)
         return best
 
     def fits(self, servings):
-        return any(method.fits(servings) for method in self.methods)
+        return any(quantity.fits(servings) for quantity in self.quantities)
 
     def raise_to_fit(self, servings):
         """Returns the fewest servings, from these up, for which this can be measured."""
         if self.fits(servings):
             return servings
-        return min(method.next_above(servings) for method in self.methods)
+        return min(quantity.next_above(servings) for quantity in self.quantities)
 
     def lower_to_fit(self, servings):
         """Returns the most servings, from these down, for which this can be measured, or 0."""
         if self.fits(servings):
             return servings
-        return max(method.next_below(servings) for method in self.methods)
+        return max(quantity.next_below(servings) for quantity in self.quantities)
 
 
 class Goal(NamedTuple):
     """The servings wanted, and the range of yields that the cook will accept."""
 
     wanted: Fraction
-    fewest: Fraction
-    most: Fraction
+    lowest: Fraction
+    highest: Fraction
     at_least: bool  # Whether some ingredient has to be enough for the servings wanted, too.
 
     def allows(self, servings):
-        return self.fewest <= servings <= self.most
+        return self.lowest <= servings <= self.highest
 
 
 class Batch(NamedTuple):
@@ -118,39 +119,39 @@ class Batch(NamedTuple):
     effort: Fraction
     distance: Fraction  # In servings, as --nearby and the yield's note measure it.
     servings: Fraction
-    choices: list[Choice]
+    portions: list[Portion]
 
 
 def list_needs(recipe, volumes, step, most_servings):
     sizes = [exact(each) for each in volumes]
 
-    def scooper_for(kind, ceiling):
+    def tool_for(kind, ceiling):
         """Returns None if the cook has nothing to measure this kind with."""
         if kind == stet.Kind.whole:
-            return Scooper([Fraction(1)], ceiling)
+            return Hand(ceiling)
         if kind == stet.Kind.volume:
-            return Scooper(sizes, ceiling) if sizes else None
-        return None if step is None else Weigher(exact(step), ceiling)
+            return Tool(sizes, ceiling) if sizes else None
+        return None if step is None else Scale(exact(step), ceiling)
 
-    def methods_for(ingredient):
+    def quantities_for(ingredient):
         stray = exact(ingredient.stray)
         weight_first = sorted(ingredient.quantities, key=lambda each: each.kind != stet.Kind.weight)
-        for quantity in weight_first:
-            per_serving = exact(quantity.amount) / exact(recipe.serves)
+        for written in weight_first:
+            per_serving = exact(written.amount) / exact(recipe.serves)
 
             # Each has its own ceiling, so that rounding salt doesn't list every way to scoop flour.
-            if scooper := scooper_for(quantity.kind, per_serving * most_servings * (1 + stray)):
-                yield Method(quantity.kind, per_serving, stray, scooper)
+            if tool := tool_for(written.kind, per_serving * most_servings * (1 + stray)):
+                yield Quantity(written.kind, per_serving, stray, tool)
 
-    return [Need(list(methods_for(each))) for each in recipe.ingredients]
+    return [Need(list(quantities_for(each))) for each in recipe.ingredients]
 
 
 def round_sizes(serves, needs, wanted):
     """Yields the two sizes on each side of `wanted` that are whole servings, that are half recipes,
     and that use a whole ingredient exactly."""
     steps = {Fraction(1), serves / 2}
-    methods = (method for need in needs for method in need.methods)
-    steps.update(1 / method.per_serving for method in methods if method.kind == stet.Kind.whole)
+    quantities = (quantity for need in needs for quantity in need.quantities)
+    steps.update(1 / each.per_serving for each in quantities if each.kind == stet.Kind.whole)
     for step in steps:
         for count in range(math.floor(wanted / step) - 1, math.ceil(wanted / step) + 2):
             yield count * step
@@ -175,71 +176,71 @@ def nearest_enough(needs, wanted):
     `wanted`. From there up, every size that works has a batch that's enough."""
     if any(need.handiest(wanted, wanted) for need in needs):
         return wanted
-    return min(method.next_enough(wanted) for need in needs for method in need.methods)
+    return min(quantity.next_enough(wanted) for need in needs for quantity in need.quantities)
 
 
-def made_enough(needs, choices, servings, wanted):
-    """Given choices that are all short of `wanted`, raises the one that costs least to raise.
+def made_enough(needs, portions, servings, wanted):
+    """Given portions that are all short of `wanted`, raises the one that costs least to raise.
     Returns None if none can be."""
     raises = [
-        (raised.charge() - choices[at].charge(), at, raised)
+        (raised.charge() - portions[at].charge(), at, raised)
         for at, need in enumerate(needs)
         if (raised := need.handiest(servings, wanted))
     ]
     if not raises:
         return None
     _, at, raised = min(raises)
-    return [*choices[:at], raised, *choices[at + 1:]]
+    return [*portions[:at], raised, *portions[at + 1:]]
 
 
 def try_batch(needs, servings, goal):
     wanted = goal.wanted
-    choices = []
+    portions = []
     for need in needs:
-        choice = need.handiest(servings)
-        if choice is None:
+        portion = need.handiest(servings)
+        if portion is None:
             return None
-        choices.append(choice)
+        portions.append(portion)
 
-    if goal.at_least and all(choice.own_yield() < wanted for choice in choices):
-        choices = made_enough(needs, choices, servings, wanted)
-        if choices is None:
+    if goal.at_least and all(portion.own_yield() < wanted for portion in portions):
+        portions = made_enough(needs, portions, servings, wanted)
+        if portions is None:
             return None
 
     # If everything strays the same way, these scoops really make a batch of another size. Their
     # effort is less at that size, so this never comes back to a size that it has left.
-    yields = [choice.own_yield() for choice in choices]
+    yields = [portion.own_yield() for portion in portions]
     actual = clamp(servings, min(yields), max(yields))
-    truest = clamp(actual, goal.fewest, goal.most)
+    truest = clamp(actual, goal.lowest, goal.highest)
     if truest != servings:
         return try_batch(needs, truest, goal)
 
-    effort = sum(choice.charge() for choice in choices) * stretch(servings, wanted) ** YIELD_POWER
-    return Batch(effort, abs(servings - wanted), servings, choices)
+    effort = sum(each.charge() for each in portions) * stretch(servings, wanted) ** YIELD_POWER
+    return Batch(effort, abs(servings - wanted), servings, portions)
 
 
-def portion(choice, request):
-    method, way = choice
-    if method.kind == stet.Kind.whole:
-        return stet.Portion.items(way.counts[0])
-    if method.kind == stet.Kind.weight:
-        return stet.Portion.steps(request.scale, way.counts[0])
-    filled = zip(request.measures, way.counts)
+def to_stet(portion, request):
+    quantity, measurement = portion
+    if quantity.kind == stet.Kind.whole:
+        return stet.Portion.items(measurement.counts[0])
+    if quantity.kind == stet.Kind.weight:
+        return stet.Portion.steps(request.scale, measurement.counts[0])
+    filled = zip(request.measures, measurement.counts)
     return stet.Portion.scoops([stet.Scoop(measure, times) for measure, times in filled if times])
 
 
 def refusal(needs, wanted, request):
     """Shows how to measure each ingredient for the servings wanted, with None for a stuck one."""
-    choices = [need.handiest(wanted) for need in needs]
-    return stet.Answer.stuck([portion(each, request) if each else None for each in choices])
+    portions = [need.handiest(wanted) for need in needs]
+    return stet.Answer.stuck([to_stet(each, request) if each else None for each in portions])
 
 
 def best_batch(request, volumes, step):
     wanted, nearby = exact(request.wanted), exact(request.nearby)
-    fewest = wanted if request.at_least else wanted * (1 - nearby)
-    goal = Goal(wanted, fewest, wanted * (1 + nearby), request.at_least)
-    needs = list_needs(request.recipe, volumes, step, goal.most)
-    if any(not need.methods for need in needs):
+    lowest = wanted if request.at_least else wanted * (1 - nearby)
+    goal = Goal(wanted, lowest, wanted * (1 + nearby), request.at_least)
+    needs = list_needs(request.recipe, volumes, step, goal.highest)
+    if any(not need.quantities for need in needs):
         return refusal(needs, wanted, request)
 
     start = nearest_enough(needs, wanted) if goal.at_least else wanted
@@ -254,5 +255,5 @@ def best_batch(request, volumes, step):
         return refusal(needs, wanted, request)
 
     servings = stet.Fraction(best.servings.numerator, best.servings.denominator)
-    portions = [portion(choice, request) for choice in best.choices]
+    portions = [to_stet(each, request) for each in best.portions]
     return stet.Answer.found(stet.Proposal(servings, portions))
