@@ -76,13 +76,19 @@ class Tool:
                         counts=with_more(base.counts, at, 1),
                     ))
 
-    def handiest(self, ideal, stray, least):
-        """Returns the Measurement of least effort that's within `stray` of `ideal`, or None. It's
-        no less than `least`, which mustn't be above `ideal`."""
+    def handiest(self, ideal, stray):
+        """Returns the Measurement of least effort that's within `stray` of `ideal`, or None."""
         target = ideal / self.tick
         low, high = whole_range(target, stray)
-        if least:
-            low = max(low, math.ceil(least / self.tick))
+        return self._handiest_between(low, high, target)
+
+    def handiest_from(self, least, ideal, stray):
+        """Like `handiest`, but leaves out any amount below `least`, which is at most `ideal`."""
+        target = ideal / self.tick
+        low, high = whole_range(target, stray)
+        return self._handiest_between(max(low, math.ceil(least / self.tick)), high, target)
+
+    def _handiest_between(self, low, high, target):
         if low > high:
             return None
 

@@ -33,9 +33,12 @@ class Quantity(NamedTuple):
     stray: Fraction
     tool: Tool
 
-    def handiest(self, servings, fewest):
-        least = self.per_serving * fewest if fewest else 0
-        return self.tool.handiest(self.per_serving * servings, self.stray, least)
+    def handiest(self, servings):
+        return self.tool.handiest(self.per_serving * servings, self.stray)
+
+    def handiest_enough(self, servings, wanted):
+        ideal = self.per_serving * servings
+        return self.tool.handiest_from(self.per_serving * wanted, ideal, self.stray)
 
     def fits(self, servings):
         return self.tool.can_measure(self.per_serving * servings, self.stray)
@@ -76,14 +79,25 @@ class Need(NamedTuple):
 
     quantities: list[Quantity]
 
-    def handiest(self, servings, fewest=0):
-        """Leaves out any amount that's too little for `fewest` servings."""
+    def handiest(self, servings):
+        """Returns the Portion of least effort for a batch of this size, or None."""
+        return self._least_effort(lambda quantity: quantity.handiest(servings))
+
+    def handiest_enough(self, servings, wanted):
+        """Like `handiest`, but leaves out any amount that's too little for the servings wanted."""
+        return self._least_effort(lambda quantity: quantity.handiest_enough(servings, wanted))
+
+    def _least_effort(self, measure):
         best = None
         for quantity in self.quantities:
-            measurement = quantity.handiest(servings, fewest)
+            measurement = measure(quantity)
             if measurement and (best is None or measurement.effort < best.measurement.effort):
                 best = Portion(quantity, measurement)
         return best
+
+    def can_be_enough(self, wanted):
+        """Says whether a batch of just the servings wanted can have all that they call for."""
+        return self.handiest_enough(servings=wanted, wanted=wanted) is not None
 
     def fits(self, servings):
         return any(quantity.fits(servings) for quantity in self.quantities)
@@ -174,18 +188,33 @@ def nearest_workable(needs, fit, servings, is_nearby):
 def nearest_enough(needs, wanted):
     """Returns the fewest servings, from `wanted` up, at which some ingredient can be enough for
     `wanted`. From there up, every size that works has a batch that's enough."""
-    if any(need.handiest(wanted, wanted) for need in needs):
+    if any(need.can_be_enough(wanted) for need in needs):
         return wanted
     return min(quantity.next_enough(wanted) for need in needs for quantity in need.quantities)
 
 
-def made_enough(needs, portions, servings, wanted):
-    """Given portions that are all short of `wanted`, raises the one that costs least to raise.
-    Returns None if none can be."""
+def handiest_portions(needs, servings):
+    """Returns None if some ingredient can't be measured for a batch of this size."""
+    portions = []
+    for need in needs:
+        portion = need.handiest(servings)
+        if portion is None:
+            return None
+        portions.append(portion)
+    return portions
+
+
+def enough_portions(needs, servings, wanted):
+    """Like `handiest_portions`, but if they're all short of `wanted`, raises the one that costs
+    least to raise. Returns None if none can be."""
+    portions = handiest_portions(needs, servings)
+    if portions is None or any(portion.own_yield() >= wanted for portion in portions):
+        return portions
+
     raises = [
         (raised.charge() - portions[at].charge(), at, raised)
         for at, need in enumerate(needs)
-        if (raised := need.handiest(servings, wanted))
+        if (raised := need.handiest_enough(servings, wanted))
     ]
     if not raises:
         return None
@@ -193,30 +222,38 @@ def made_enough(needs, portions, servings, wanted):
     return [*portions[:at], raised, *portions[at + 1:]]
 
 
-def try_batch(needs, servings, goal):
-    wanted = goal.wanted
-    portions = []
-    for need in needs:
-        portion = need.handiest(servings)
-        if portion is None:
-            return None
-        portions.append(portion)
+def choose_portions(needs, servings, goal):
+    if goal.at_least:
+        return enough_portions(needs, servings, goal.wanted)
+    return handiest_portions(needs, servings)
 
-    if goal.at_least and all(portion.own_yield() < wanted for portion in portions):
-        portions = made_enough(needs, portions, servings, wanted)
-        if portions is None:
-            return None
 
-    # If everything strays the same way, these scoops really make a batch of another size. Their
-    # effort is less at that size, so this never comes back to a size that it has left.
+def truest_yield(portions, servings, goal):
+    """If everything strays the same way, these portions really make a batch of another size.
+    Returns that size, or the closest that's nearby, and otherwise `servings`."""
     yields = [portion.own_yield() for portion in portions]
     actual = clamp(servings, min(yields), max(yields))
-    truest = clamp(actual, goal.lowest, goal.highest)
-    if truest != servings:
-        return try_batch(needs, truest, goal)
+    return clamp(actual, goal.lowest, goal.highest)
 
+
+def scored_batch(portions, servings, wanted):
     effort = sum(each.charge() for each in portions) * stretch(servings, wanted) ** YIELD_POWER
     return Batch(effort, abs(servings - wanted), servings, portions)
+
+
+def settled_batch(needs, servings, goal):
+    """Starts at this size, and moves until the batch has its truest yield. Returns None if it
+    can't be made.
+
+    The same portions take less effort at their truest yield, so this never comes back to a size
+    that it has left.
+    """
+    while portions := choose_portions(needs, servings, goal):
+        truest = truest_yield(portions, servings, goal)
+        if truest == servings:
+            return scored_batch(portions, servings, goal.wanted)
+        servings = truest
+    return None
 
 
 def to_stet(portion, request):
@@ -249,7 +286,7 @@ def best_batch(request, volumes, step):
         nearest_workable(needs, Need.lower_to_fit, wanted, goal.allows),
         *round_sizes(exact(request.recipe.serves), needs, wanted),
     }
-    batches = [try_batch(needs, size, goal) for size in sizes if goal.allows(size)]
+    batches = [settled_batch(needs, size, goal) for size in sizes if goal.allows(size)]
     best = min(filter(None, batches), default=None)
     if best is None:
         return refusal(needs, wanted, request)
