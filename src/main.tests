@@ -50,6 +50,30 @@ test "nobody measures seven ninths of an egg" {
     """
 }
 
+const pancakes: Str = embed "../recipes/pancakes.txt"
+
+test "README.md's pancakes are scaled as it shows" {
+  measures = "1 cup, 1/2 cup, 1/3 cup, 1 tbsp, 1 tsp, 1/2 tsp"
+  expect spoon(pancakes, ["--serves", "20", "--measures", measures]) == 0
+  expect Stdout.out == """
+    Pancakes
+    Makes 18 servings (2 × the recipe)
+
+    egg            2
+    flour          3 cups          = 3 × 1 cup
+    milk           2 1/2 cups      = 2 × 1 cup, 1 × 1/2 cup
+    melted butter  1/3 cup         = 1 × 1/3 cup
+    sugar          2 tbsp          = 2 × 1 tbsp
+    baking powder  1 tbsp + 2 tsp  = 1 × 1 tbsp, 2 × 1 tsp
+    salt           1 tsp           = 1 × 1 tsp
+
+    Compromises:
+    - The yield is 10% less than the 20 servings wanted.
+    - melted butter: about 11.1% less than this batch calls for (15% allowed).
+
+    """
+}
+
 test "an amount is printed in ml just when all its scoops are metric" {
   text = "serves 4\n0.3 l stock\n1/4 tsp salt\n1 tbsp oil\n57.5 ml wine +-0%\n"
   expect spoon(text, ["--serves", "8", "--measures", "250 ml, 100 ml, 1 tbsp, 2.5 ml"]) == 0
