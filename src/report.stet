@@ -153,6 +153,9 @@ fn largest_first(scoops: [Scoop]) -> List<Scoop> {
 fn describe_scoops(scoops: [Scoop]) -> Text {
   claim if scoops.size > 0 { says_scoops(result, scoops) }
 
+  // A scooped row can't be taken for a weighed one, which saves the prover a long search in `row`.
+  claim "= " + result != "= on the scale"
+
   terms = scoops.map(scoop => describe_scoop(scoop))
 
   // No scoop's text holds a comma, so the list splits back into the same scoops.
